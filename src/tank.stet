@@ -8,6 +8,17 @@ pub data Delivery {
   left: Drums,  // what the tank holds once the street is served
 }
 
+// These two say what `serve` returns, for claims about a whole round.
+pub spec fn trips_for(capacity: Capacity, held: Int, demand: Int) -> Int {
+  if demand <= held { 0 } else { (demand - held + capacity - 1) / capacity }
+}
+
+pub spec fn left_after(capacity: Capacity, held: Int, demand: Int) -> Int {
+  claim if 0 <= held <= capacity and demand >= 0 { 0 <= result <= capacity }
+
+  held + trips_for(capacity, held, demand) * capacity - demand
+}
+
 // The driver pours what the tank holds, and fetches a full tank for as long as more is wanted.
 pub fn serve(capacity: Capacity, held: Drums, demand: Drums) -> Delivery {
   require held <= capacity
@@ -20,6 +31,9 @@ pub fn serve(capacity: Capacity, held: Drums, demand: Drums) -> Delivery {
   // tank is empty before each one, and a full load fits.
   claim (result.trips > 0) == (demand > held)
   claim if result.trips > 0 { held + (result.trips - 1) * capacity < demand }
+
+  claim result.trips == trips_for(capacity, held, demand)
+  claim result.left == left_after(capacity, held, demand)
 
   if demand <= held { return Delivery { trips: 0, left: held - demand } }
 

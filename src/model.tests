@@ -1,0 +1,107 @@
+// Small rounds for tests, and a slow model that drives them one day and one drum at a time. It
+// shares no logic with the planner.
+import big { Integer }
+import ./fraction { Fraction }
+import ./round { Demand, Odds, Plan, Refill, Round, Stop }
+
+type Length = Int where 0 <= it <= 9
+type Amount = Int where 0 <= it <= 9
+type Weight = Int where 0 <= it <= 4
+type SmallCapacity = Int where 1 <= it <= 4
+
+// The three lengths are unrelated, so going by a filling point may even be the shorter way.
+pub data StopSketch {
+  demands: [(Amount, Weight); 2],
+  one_more_demand: Amount,  // This has a weight of 1, so that the total isn't 0.
+  direct: Length,
+  early: Length,
+  emergency: Length,
+}
+
+type StopSketches = List<StopSketch> where it.size <= 4
+pub data Sketch { capacity: SmallCapacity, stops: StopSketches, home: Length }
+
+pub fn Sketch.round(self) -> Round {
+  stops = @stops.map(
+    stop => stop_with(
+      [stop.demands[0], stop.demands[1], (stop.one_more_demand, 1)],
+      stop.direct,
+      stop.early,
+      stop.emergency,
+    )
+  )
+
+  round_with(@capacity, stops, @home)
+}
+
+// Each demand is a number of drums and its weight.
+pub fn stop_with(demands: [(Int, Int)], direct: Int, early: Int, emergency: Int) -> Stop {
+  Stop {
+    name: "Street",
+    odds: Odds {
+      demands: demands.map(((drums, weight)) => Demand { drums, weight }),
+      total: demands.sum(((_, weight)) => weight),
+    },
+    direct,
+    early: Refill { point: "Depot", length: early },
+    emergency: Refill { point: "Depot", length: emergency },
+  }
+}
+
+pub fn round_with(capacity: Int, stops: [Stop], home: Int) -> Round {
+  Round { capacity, start: "Depot", stops, home }
+}
+
+// The plan whose choices are the bits of a number.
+pub fn numbered_plan(round: Round, number: u32) -> Plan {
+  width = round.capacity + 1
+  List.filled_by(round.stops.size, at => {
+    List.filled_by(width, held => ((number >> (at * width + held)) & 1) == 1)
+  })
+}
+
+// One way that the day could go.
+pub data Day { weight: Int, held: Int, metres: Int }
+
+pub fn every_day(round: Round, plan: Plan) -> List<Day> {
+  var days: List<Day> = [Day { weight: 1, held: round.capacity, metres: 0 }]
+  for at, stop in round.stops {
+    days = days.flat_map(so_far => stop.odds.demands.map(demand => {
+      var day = so_far
+      day.weight *= demand.weight
+      if plan[at][day.held] {
+        day.metres += stop.early.length
+        day.held = round.capacity
+      } else {
+        day.metres += stop.direct
+      }
+
+      for _ in 0..demand.drums {
+        if day.held == 0 {
+          day.metres += stop.emergency.length
+          day.held = round.capacity
+        }
+
+        day.held -= 1
+      }
+
+      day
+    }))
+  }
+
+  for edit day in days { day.metres += round.home }
+  days
+}
+
+pub fn average(days: [Day], measure: fn(Day) -> Int) -> Fraction {
+  ratio(days.sum(day => day.weight * measure(day)), days.sum(day => day.weight))
+}
+
+pub fn ratio(numerator: Int, denominator: Int) -> Fraction {
+  Fraction { numerator: Integer.from_int(numerator), denominator: Integer.from_int(denominator) }
+}
+
+// Returns -1, 0 or 1, as `a` is less than, equal to or more than `b`.
+pub fn compare(a: Fraction, b: Fraction) -> Int {
+  a.numerator.mul(b.denominator).compare(b.numerator.mul(a.denominator))
+}
