@@ -4,3 +4,10 @@ import big { Integer }
 
 // It needn't be in lowest terms.
 pub data Fraction { numerator: Integer, denominator: Integer }
+
+pub spec fn Fraction.is_at_most(self, other: Fraction) -> Bool {
+  @denominator.value() > 0
+    and other.denominator.value() > 0
+    and @numerator.value() * other.denominator.value()
+      <= other.numerator.value() * @denominator.value()
+}

@@ -1,0 +1,139 @@
+// Chooses when to refill early, working backward from the last stop.
+import ./distance { Outlook, expected_distance, expected_from, expected_if, scale }
+import ./round { Plan, Round, Stop, fits, refill_when_empty }
+import ./tank { Capacity, Drums }
+
+// Returns the plan with the shortest expected distance.
+pub fn advise(round: Round) -> Plan {
+  claim fits(result, round)
+
+  // No other plan is shorter.
+  claim every other: Plan {
+    if fits(other, round) {
+      none_longer(expected_from(round, result, 0), expected_from(round, other, 0))
+    }
+  } by {
+    if fits(other, round) {
+      best_choices_reach_least(round, result, 0)
+      no_plan_beats_least(round, other, 0)
+    }
+  }
+
+  var plan = List.filled(round.stops.size, List<Bool>())
+  var outlook = distance.at_end(round)
+  for at, stop in reverse round.stops {
+    invariant plan.size == round.stops.size
+    invariant outlook.scale.value() == scale(round, at)
+    invariant outlook.values() == least_from(round, at)
+    invariant every later in at..plan.size { are_best(plan[later], round, later) }
+
+    arrival = distance.on_arrival(round.capacity, stop, outlook)
+    plan[at] = choose(round.capacity, stop, arrival)
+    outlook = distance.on_setting_out(round.capacity, stop, plan[at], arrival)
+  }
+
+  plan
+}
+
+// Says, for each amount in the tank, whether to refill on the way to this stop.
+fn choose(capacity: Capacity, stop: Stop, arrival: Outlook) -> List<Bool> {
+  require arrival.by_held.size == capacity + 1
+  claim result.size == capacity + 1
+  claim every held, refills in result {
+    refilling = arrival.value_with_drive(stop.early.length, capacity)
+    straight = arrival.value_with_drive(stop.direct, held)
+    if refills { refilling <= straight } else { straight <= refilling }
+  }
+
+  refilling = arrival.with_drive(stop.early.length, capacity)
+  var choices = List<Bool>()
+  for held in 0..capacity + 1 {
+    invariant choices.size == held
+    invariant every done, refills in choices {
+      straight = arrival.value_with_drive(stop.direct, done)
+      if refills { refilling.value() <= straight } else { straight <= refilling.value() }
+    }
+
+    order = refilling.compare(arrival.with_drive(stop.direct, held))
+    choices.push(order < 0 or (order == 0 and refill_could_help(capacity, stop, held)))
+  }
+
+  choices
+}
+
+// This settles a tie in distance: the driver stops for water only if the next street may need it.
+fn refill_could_help(capacity: Capacity, stop: Stop, held: Drums) -> Bool {
+  held < capacity and stop.odds.demands.any(demand => demand.weight > 0 and demand.drums > held)
+}
+
+spec fn none_longer(these: [Int], those: [Int]) -> Bool {
+  these.size == those.size and every held in 0..these.size { these[held] <= those[held] }
+}
+
+// The scaled distances from setting out for stop `at`, if the shorter choice is always taken.
+spec fn least_from(round: Round, at: Int) -> [Int] {
+  decreases round.stops.size - at
+  claim result.size == round.capacity + 1
+
+  amounts = range_list(0, round.capacity + 1)
+  if not 0 <= at < round.stops.size { return amounts.map(_ => round.home) }
+  onward = least_from(round, at + 1)
+  amounts.map(held => {
+    min(expected_if(true, round, at, onward, held), expected_if(false, round, at, onward, held))
+  })
+}
+
+spec fn are_best(choices: [Bool], round: Round, at: Int) -> Bool {
+  0 <= at < round.stops.size
+    and choices.size == round.capacity + 1
+    and every held, refills in choices {
+      expected_if(refills, round, at, least_from(round, at + 1), held)
+        == least_from(round, at)[held]
+    }
+}
+
+proof fn best_choices_reach_least(round: Round, plan: [List<Bool>], at: Int) {
+  require fits(plan, round), 0 <= at <= round.stops.size
+  require every each in 0..plan.size { are_best(plan[each], round, each) }
+  decreases round.stops.size - at
+  claim expected_from(round, plan, at) == least_from(round, at)
+
+  if at < round.stops.size { best_choices_reach_least(round, plan, at + 1) }
+}
+
+proof fn no_plan_beats_least(round: Round, plan: [List<Bool>], at: Int) {
+  require fits(plan, round), 0 <= at <= round.stops.size
+  decreases round.stops.size - at
+  claim none_longer(least_from(round, at), expected_from(round, plan, at))
+
+  if at < round.stops.size {
+    no_plan_beats_least(round, plan, at + 1)
+    least = least_from(round, at + 1)
+    planned = expected_from(round, plan, at + 1)
+    prove every held in 0..=round.capacity {
+      expected_if(plan[at][held], round, at, least, held)
+        <= expected_if(plan[at][held], round, at, planned, held)
+    } by {
+      shorter_onward_is_shorter(plan[at][held], round, at, least, planned, held)
+    }
+  }
+}
+
+proof fn shorter_onward_is_shorter(
+  refills: Bool,
+  round: Round,
+  at: Int,
+  shorter: [Int],
+  longer: [Int],
+  held: Int,
+) {
+  require 0 <= at < round.stops.size, none_longer(shorter, longer)
+  claim expected_if(refills, round, at, shorter, held)
+    <= expected_if(refills, round, at, longer, held)
+}
+
+// The owner's promise, about the two distances that are printed.
+pub proof fn advice_is_never_longer(round: Round) {
+  claim expected_distance(round, advise(round))
+    .is_at_most(expected_distance(round, refill_when_empty(round)))
+}

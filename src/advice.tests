@@ -1,0 +1,48 @@
+import ./model { Sketch, average, compare, every_day, numbered_plan, round_with, stop_with }
+
+// The choices before a second street, which is 5 from the first and has an emergency trip of 8.
+fn choices_for(demands: [(Int, Int)], early: Int) -> List<Bool> {
+  first = stop_with([(1, 1)], 1, 1, 2)
+  advise(round_with(3, [first, stop_with(demands, 5, early, 8)], 1))[1]
+}
+
+test "refills when the detour is shorter than the expected emergency trips" {
+  // Going straight risks 8, 4, 2 and 0 for each amount held.
+  demands = [(1, 2), (2, 1), (3, 1)]
+  expect choices_for(demands, 5 + 3) == [true, true, false, false]
+  expect choices_for(demands, 5 + 1) == [true, true, true, false]
+}
+
+test "on a tie, refills only if the next street may need the water" {
+  expect choices_for([(2, 1), (3, 0)], 5) == [true, true, false, false]
+  expect choices_for([(2, 1)], 5 + 8) == [true, true, false, false]
+  expect choices_for([(6, 1)], 5) == [true, true, true, false]
+}
+
+test "goes on with an empty tank to a street that seldom wants water" {
+  expect choices_for([(0, 9), (1, 1)], 5 + 1) == [false, false, false, false]
+}
+
+test "refills for a later street's sake, while a filling point is near" {
+  near = stop_with([(1, 1)], 5, 6, 2)
+  far = stop_with([(2, 1)], 5, 50, 50)
+  expect advise(round_with(3, [near, near, far], 1))[1] == [true, true, true, false]
+}
+
+test "over every possible day, no other plan drives less" (sketch: Sketch, number: u32) {
+  round = sketch.round()
+  advised = average(every_day(round, advise(round)), day => day.metres)
+
+  // Changing just one of the advised choices makes a closer rival than a plan picked at random.
+  var rivals: List<Plan> = [refill_when_empty(round), numbered_plan(round, number)]
+  for at in 0..round.stops.size {
+    var rival = advise(round)
+    held = Int(number) % (round.capacity + 1)
+    rival[at][held] = not rival[at][held]
+    rivals.push(rival)
+  }
+
+  for rival in rivals {
+    expect compare(advised, average(every_day(round, rival), day => day.metres)) <= 0
+  }
+}
