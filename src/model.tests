@@ -60,8 +60,8 @@ pub fn numbered_plan(round: Round, number: u32) -> Plan {
   })
 }
 
-// One way that the day could go.
-pub data Day { weight: Int, held: Int, metres: Int }
+// One way that the day could go. `waited` has a stop's position for each emergency trip from it.
+pub data Day { weight: Int, held: Int, metres: Int, waited: List<Int> = [] }
 
 pub fn every_day(round: Round, plan: Plan) -> List<Day> {
   var days: List<Day> = [Day { weight: 1, held: round.capacity, metres: 0 }]
@@ -78,6 +78,7 @@ pub fn every_day(round: Round, plan: Plan) -> List<Day> {
 
       for _ in 0..demand.drums {
         if day.held == 0 {
+          day.waited.push(at)
           day.metres += stop.emergency.length
           day.held = round.capacity
         }
