@@ -1,0 +1,99 @@
+// Reads a stop's demand odds, such as `2 at 25%, 3 at 1/2, 4 at 25%`.
+import ./mistake { Mistake }
+import ./round { Demand, Odds }
+import ./tank { Drums }
+
+// A chance from 0 to 1, in lowest terms.
+data Chance { times: Size, out_of: Size } where times <= out_of and out_of > 0
+
+pub fn parse(text: Str) -> Odds {
+  var chances = Map<Drums, Chance>()
+  for entry in text.split(',') {
+    [amount, "at", chance] = entry.words().list() else fail Mistake {
+      message: "expected drums and their chance, as in `3 at 25%`, but found `{entry.trim()}`",
+    }
+
+    drums = parse_drums(amount)
+    if chances.has(drums) {
+      fail Mistake { message: "the chance of {drums} is given twice" }
+    }
+
+    chances[drums] = parse_chance(chance)
+  }
+
+  var total: Size = 1
+  for _, chance in chances {
+    total = common_multiple(total, chance.out_of) else fail too_fine()
+  }
+
+  var demands = List<Demand>(), unassigned = total
+  for drums, chance in chances {
+    weight = total / chance.out_of * chance.times
+    if weight > unassigned {
+      fail Mistake { message: "the chances add up to more than 100%" }
+    }
+
+    unassigned -= weight
+    demands.push(Demand { drums, weight })
+  }
+
+  if unassigned > 0 {
+    fail Mistake { message: "the chances add up to less than 100%" }
+  }
+
+  Odds { demands, total }
+}
+
+pub fn parse_drums(word: Str) -> Drums {
+  if not is_digits(word) {
+    fail Mistake { message: "`{word}` isn't a whole number of drums" }
+  }
+
+  to_size(word) else fail Mistake { message: "`{word}` is too many drums to count" }
+}
+
+// Reads a percentage such as `12.5%`, or a fraction such as `1/8`.
+fn parse_chance(word: Str) -> Chance {
+  (top, bottom) = fraction_digits(word)
+    else fail Mistake { message: "`{word}` isn't a chance, such as 25%, 12.5% or 1/3" }
+  times = to_size(top) else fail too_fine()
+  out_of = to_size(bottom) else fail too_fine()
+  if out_of == 0 or times > out_of {
+    fail Mistake { message: "`{word}` isn't between 0% and 100%" }
+  }
+
+  common = times.gcd(out_of)
+  Chance { times: times / common, out_of: out_of / common }
+}
+
+// The digits of a chance's numerator and denominator, so `12.5%` gives 125 and 1000.
+fn fraction_digits(word: Str) -> (Text, Text)? {
+  if word.strip_suffix("%") is some(percentage) {
+    (whole, after_point) = percentage.cut('.')
+    if not is_digits(whole) or (after_point is some(digits) and not is_digits(digits)) {
+      return none
+    }
+
+    decimals = after_point else ""
+    return (whole + decimals, "100" + "0".repeat(decimals.size))
+  }
+
+  (top, some(bottom)) = word.cut('/') else return none
+  if is_digits(top) and is_digits(bottom) { (top, bottom) } else { none }
+}
+
+fn is_digits(word: Str) -> Bool {
+  not word.is_empty() and word.bytes.all(byte => byte.is_digit())
+}
+
+fn to_size(digits: Str) -> Size? { Size.of(try digits.parse_digits(10)) }
+
+fn common_multiple(a: Size, b: Size) -> Size? {
+  require a > 0, b > 0
+
+  Size.of(try (a / a.gcd(b)).checked_mul(b))
+}
+
+fn too_fine() -> Mistake {
+  Mistake { message: "the chances have too many digits to put over one denominator" }
+}

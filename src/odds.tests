@@ -1,0 +1,56 @@
+fn weights(text: Str) -> List<(Int, Int)> {
+  parse(text).demands.map(demand => (demand.drums, demand.weight))
+}
+
+fn refusal(text: Str) -> Text {
+  _ = parse(text) catch e { return e.message }
+  "accepted"
+}
+
+test "percentages and fractions go over their least common denominator" {
+  expect weights("3 at 100%") == [(3, 1)]
+  expect weights(" 4 at 12.5% ,0 at 87.50%") == [(4, 1), (0, 7)]
+  expect weights("1 at 1/3, 2 at 50%, 3 at 5/30, 9 at 0%") == [(1, 2), (2, 3), (3, 1), (9, 0)]
+}
+
+test "the chances have to add up to exactly 100%" {
+  expect refusal("1 at 33.3%, 2 at 33.3%, 3 at 33.3%") == "the chances add up to less than 100%"
+  expect refusal("1 at 0%") == "the chances add up to less than 100%"
+  expect refusal("1 at 2/3, 2 at 34%") == "the chances add up to more than 100%"
+}
+
+test "a badly written chance is refused" {
+  word = each("25", "0.25", "%", ".5%", "5.%", "1.2.3%", "-5%", "+5%", "1/", "/2", "1/2/3", "1/2%")
+  expect refusal("1 at {word}") == "`{word}` isn't a chance, such as 25%, 12.5% or 1/3"
+}
+
+test "a chance that's out of range is refused" {
+  word = each("100.1%", "3/2", "1/0", "0/0")
+  expect refusal("1 at {word}") == "`{word}` isn't between 0% and 100%"
+}
+
+test "other mistakes are named" {
+  expected = "expected drums and their chance, as in `3 at 25%`, but found"
+  expect refusal("") == "{expected} ``"
+  expect refusal("1 at 50% 2 at 50%") == "{expected} `1 at 50% 2 at 50%`"
+  expect refusal("1 at 50%, 1 at 50%") == "the chance of 1 is given twice"
+  expect refusal("1.5 at 100%") == "`1.5` isn't a whole number of drums"
+  expect refusal("-1 at 100%") == "`-1` isn't a whole number of drums"
+}
+
+test "numbers that are too large are refused" {
+  expect refusal("99999999999999999 at 100%") == "`99999999999999999` is too many drums to count"
+  expect refusal("1 at 1/99999999999999999999") == too_fine().message
+  expect refusal("1 at 1/4000000007, 2 at 1/4000000009") == too_fine().message
+}
+
+type Counts = List<u16> where it.any(count => count > 0)
+
+test "counts of past days keep their proportions" (counts: Counts) {
+  days = counts.sum(count => Int(count))
+  odds = parse(List.filled_by(counts.size, at => "{at} at {counts[at]}/{days}").join(", "))
+  expect odds.demands.size == counts.size
+  for at, demand in odds.demands {
+    expect demand.drums == at and demand.weight * days == Int(counts[at]) * odds.total
+  }
+}
