@@ -1,0 +1,152 @@
+// Reads the dispatcher's file, whose format README.md describes.
+import printf
+import ./mistake { Mistake }
+import ./odds
+import ./roads { Place, RoadLength, Roads }
+import ./round { Odds, Round, Stop }
+import ./tank { Capacity }
+
+type Kilometres = Decimal(3)
+
+data StopLine { place: Place, odds: Odds }
+data DistanceLine { line: Int, from: Place, to: Place, is_two_way: Bool, length: RoadLength }
+
+// What the file says, before its lines are checked against each other.
+type Draft {
+  capacity: Capacity? = none,
+  start: Place? = none,
+  filling_points: List<Place> = [],
+  stops: List<StopLine> = [],
+  distances: List<DistanceLine> = [],
+}
+
+pub fn parse(text: Str) -> Round {
+  var draft = Draft {}
+  for index, line in text.lines() {
+    draft.add_line(index + 1, single_spaced(line)) catch e { fail Mistake { ..e, line: index + 1 } }
+  }
+
+  draft.round()
+}
+
+// Text that's pasted from elsewhere may have tabs and no-break spaces. Other control characters
+// are replaced, since names are printed to a terminal.
+fn single_spaced(line: Str) -> Text {
+  var spaced = ""
+  for char in line.chars {
+    spaced.push_char(if char.is_space() { ' ' } else { char })
+  }
+
+  printf.replace_control_chars(spaced.words().list().join(" "))
+}
+
+fn Draft.add_line(edit self, number: Int, line: Str) {
+  if line.is_empty() or line.starts_with("#") { return }
+
+  (keyword, after) = line.cut(' ')
+  rest = after else ""
+  match keyword.lower_ascii() {
+    "capacity" => {
+      if @capacity is not none { fail Mistake { message: "the capacity is given twice" } }
+      @capacity = parse_capacity(rest)
+    }
+    "start" => {
+      if @start is not none { fail Mistake { message: "the start is given twice" } }
+      start = parse_place(rest)
+      @start = start
+      @filling_points.push(start)
+    }
+    "fill" => @filling_points.push(parse_place(rest))
+    "stop" => @stops.push(parse_stop(rest))
+    "distance" => @distances.push(parse_distance(number, rest))
+    else => fail Mistake {
+      message: "expected capacity, start, fill, stop or distance, but found `{keyword}`",
+    }
+  }
+}
+
+fn parse_capacity(text: Str) -> Capacity {
+  if text.words().count() != 1 { fail expected("capacity DRUMS") }
+  Capacity.of(odds.parse_drums(text))
+    else fail Mistake { message: "the tank has to hold at least 1 drum" }
+}
+
+fn parse_place(text: Str) -> Place {
+  name = text.trim()
+  if name.is_empty() { fail Mistake { message: "a place needs a name" } }
+  if name.contains("->") { fail Mistake { message: "a name can't have `->` in it" } }
+  Place(name)
+}
+
+fn parse_stop(text: Str) -> StopLine {
+  (name, some(chances)) = text.cut_last(':') else fail expected("stop NAME: DRUMS at CHANCE, ...")
+  StopLine { place: parse_place(name), odds: odds.parse(chances) }
+}
+
+fn parse_distance(line: Int, text: Str) -> DistanceLine {
+  form = "distance NAME <-> NAME: KM"
+  (places, some(kilometres)) = text.cut_last(':') else fail expected(form)
+  is_two_way = places.contains("<->")
+  (from, some(to)) = places.cut_text(if is_two_way { "<->" } else { "->" }) else fail expected(form)
+  length = parse_length(kilometres.trim())
+  DistanceLine { line, from: parse_place(from), to: parse_place(to), is_two_way, length }
+}
+
+fn parse_length(text: Str) -> RoadLength {
+  kilometres = Kilometres.read(text.trim_suffix("km").trim())
+    else fail Mistake { message: "`{text}` isn't a distance in km, with up to 3 decimal places" }
+  RoadLength.of(kilometres.units) else fail Mistake { message: "`{text}` is negative or too long" }
+}
+
+fn expected(form: Str) -> Mistake { Mistake { message: "expected `{form}`" } }
+
+// A name that's only in a distance is refused, since it's probably a misspelling of another.
+fn Draft.roads(self) -> Roads {
+  var known = Set.of(@filling_points.map(point => point.key))
+  for stop in @stops { known.add(stop.place.key) }
+
+  var roads = Roads()
+  for distance in @distances {
+    {
+      for place in [distance.from, distance.to] {
+        if not known.has(place.key) {
+          fail Mistake { message: "{place.name} isn't a stop or a filling point" }
+        }
+      }
+
+      roads.add(distance.from, distance.to, distance.length)
+      if distance.is_two_way { roads.add(distance.to, distance.from, distance.length) }
+    } catch e {
+      fail Mistake { ..e, line: distance.line }
+    }
+  }
+
+  roads
+}
+
+fn Draft.round(self) -> Round {
+  capacity = @capacity else fail Mistake { message: "there's no `capacity` line" }
+  start = @start else fail Mistake { message: "there's no `start` line" }
+  last = @stops.last() else fail Mistake { message: "there's no `stop` line" }
+  roads = @roads()
+
+  stops = List.filled_by(@stops.size, at => {
+    previous = if at == 0 { start } else { @stops[at - 1].place }
+    locate(@stops[at], previous, roads, @filling_points)
+  })
+
+  Round { capacity, start: start.name, stops, home: roads.direct(last.place, start) }
+}
+
+// Looks up the distances that a stop needs.
+fn locate(stop: StopLine, previous: Place, roads: Roads, points: [Place]) -> Stop {
+  name = stop.place.name
+  direct = roads.direct(previous, stop.place)
+  emergency = roads.shortest_refill(stop.place, stop.place, points)
+    else fail Mistake { message: "no filling point has distances both from and to {name}" }
+  early = roads.shortest_refill(previous, stop.place, points) else fail Mistake {
+    message: "no filling point has distances both from {previous.name} and to {name}",
+  }
+
+  Stop { name, odds: stop.odds, direct, early, emergency }
+}

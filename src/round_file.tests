@@ -1,0 +1,122 @@
+import ./round { Demand, Refill }
+
+const sample = """
+  # Two streets, and a one-way road home.
+  capacity 4
+  start Depot
+  fill Lake
+
+  stop First St: 1 at 25%, 3 at 75%
+  stop Second St: 2 at 100%
+  distance Depot <-> First St: 1
+  distance First St <-> Second St: 0.5 km
+  distance Second St -> Depot: 1.25
+  distance Lake <-> First St: 2
+  distance Lake <-> Second St: 0.001
+  """
+
+fn refusal(text: Str) -> (Int?, Text) {
+  _ = parse(text) catch e { return (e.line, e.message) }
+  (none, "accepted")
+}
+
+// The message for a wrong line that's added to the sample.
+fn refusal_of_line(line: Str) -> Text {
+  (number, message) = refusal("{sample}\n{line}")
+  expect number == 13
+  message
+}
+
+fn refusal_without(start: Str) -> Text {
+  (number, message) = refusal(sample.lines().filter(line => not line.starts_with(start)).join("\n"))
+  expect number is none
+  message
+}
+
+test "each stop gets its own distances and filling points" {
+  first = Stop {
+    name: "First St",
+    odds: Odds {
+      demands: [Demand { drums: 1, weight: 1 }, Demand { drums: 3, weight: 3 }],
+      total: 4,
+    },
+    direct: 1000,
+    early: Refill { point: "Depot", length: 1000 },
+    emergency: Refill { point: "Depot", length: 2000 },
+  }
+
+  second = Stop {
+    name: "Second St",
+    odds: Odds { demands: [Demand { drums: 2, weight: 1 }], total: 1 },
+    direct: 500,
+    early: Refill { point: "Lake", length: 2001 },
+    emergency: Refill { point: "Lake", length: 2 },
+  }
+
+  expect parse(sample) == Round { capacity: 4, start: "Depot", stops: [first, second], home: 1250 }
+}
+
+test "spacing, capitals, Windows line ends and the order of other lines don't matter" {
+  round = parse(sample)
+  expect parse("\u{feff}" + sample.replace("\n", "\r\n")) == round
+  expect parse(sample.replace(" ", "\t\u{a0}")) == round
+  expect parse(sample.replace("distance Lake <-> ", "Distance LAKE<->")) == round
+  lines = sample.lines()
+  expect parse((lines[7..] + lines[..7]).join("\n")) == round
+}
+
+test "a name may be in Tamil or have punctuation, but can't control the terminal" {
+  name = each("கச்சேரி சாலை", "#4, Block B: North-East")
+  expect parse(sample.replace("First St", name)).stops[0].name == name
+  expect parse(sample.replace("First St", "A\u{1b}[2J")).stops[0].name == "A\u{fffd}[2J"
+}
+
+test "a street may be visited twice, and may be a filling point" {
+  round = parse("{sample}\nstop First St: 1 at 100%\nfill Second St")
+  expect round.stops.map(stop => stop.direct) == [1000, 500, 500]
+  expect round.stops[1].emergency == Refill { point: "Second St", length: 0 }
+}
+
+test "a wrong line is refused by its number" {
+  expect refusal_of_line("tank 4")
+    == "expected capacity, start, fill, stop or distance, but found `tank`"
+  expect refusal_of_line("capacity 4") == "the capacity is given twice"
+  expect refusal_of_line("start Lake") == "the start is given twice"
+  expect refusal_of_line("fill") == "a place needs a name"
+  expect refusal_of_line("fill A -> B") == "a name can't have `->` in it"
+  expect refusal_of_line("stop Third St") == "expected `stop NAME: DRUMS at CHANCE, ...`"
+  expect refusal_of_line("stop Third St: 1 at 99%") == "the chances add up to less than 100%"
+  expect refusal("capacity 0") == (1, "the tank has to hold at least 1 drum")
+  expect refusal("capacity") == (1, "expected `capacity DRUMS`")
+}
+
+test "a wrong distance is refused by its line number" {
+  expect refusal_of_line("distance Lake to Depot: 1") == "expected `distance NAME <-> NAME: KM`"
+  expect refusal_of_line("distance Lake <-> Depot 1") == "expected `distance NAME <-> NAME: KM`"
+  expect refusal_of_line("distance Lake <-> Dpot: 1") == "Dpot isn't a stop or a filling point"
+  expect refusal_of_line("distance Depot <-> Second St: 1")
+    == "the distance from Second St to Depot is given twice"
+  expect refusal_of_line("distance Lake <-> Depot: -1") == "`-1` is negative or too long"
+  expect refusal_of_line("distance Lake <-> Depot: 1e14") == "`1e14` is negative or too long"
+
+  length = each("", "0.0001", "500 m", "1,5")
+  expect refusal_of_line("distance Lake <-> Depot: {length}")
+    == "`{length}` isn't a distance in km, with up to 3 decimal places"
+}
+
+test "what's missing is named, and never guessed" {
+  expect refusal("") == (none, "there's no `capacity` line")
+  expect refusal_without("start") == "there's no `start` line"
+  expect refusal_without("stop") == "there's no `stop` line"
+  expect refusal_without("distance First St") == "no distance is given from First St to Second St"
+  expect refusal_without("distance Second St") == "no distance is given from Second St to Depot"
+  expect refusal_without("distance Lake <-> Second")
+    == "no filling point has distances both from and to Second St"
+  expect refusal_without("distance Lake <-> First")
+    == "no filling point has distances both from First St and to Second St"
+}
+
+test "a damaged file is read or refused, and never panics" (at: u16, cut: u8, inserted: Text) {
+  from = Int(at) % sample.size
+  _ = refusal(sample[..from] + inserted + sample[min(from + Int(cut), sample.size)..])
+}
