@@ -1,0 +1,25 @@
+import ./model { ratio }
+
+test "a distance is rounded to the nearest metre" {
+  expect distance(ratio(0, 7), :rounded) == "0.000 km"
+  expect distance(ratio(1, 2), :rounded) == "0.001 km"
+  expect distance(ratio(37_000, 3), :rounded) == "12.333 km"
+  expect distance(ratio(19_999, 2), :rounded) == "10.000 km"
+}
+
+test "a chance is rounded to a tenth of a percent, but never to 0% or 100%" {
+  expect chance(ratio(0, 9), :rounded) == "0%"
+  expect chance(ratio(1, 2001), :rounded) == "<0.1%"
+  expect chance(ratio(1, 2000), :rounded) == "0.1%"
+  expect chance(ratio(2, 3), :rounded) == "66.7%"
+  expect chance(ratio(1999, 2000), :rounded) == ">99.9%"
+  expect chance(ratio(9, 9), :rounded) == "100%"
+}
+
+test "exact figures are in lowest terms" {
+  expect distance(ratio(74_000, 6), :exact) == "37/3 km"
+  expect distance(ratio(8000, 4), :exact) == "2 km"
+  expect chance(ratio(0, 8), :exact) == "0"
+  expect chance(ratio(6, 8), :exact) == "3/4"
+  expect chance(ratio(8, 8), :exact) == "1"
+}
