@@ -1,0 +1,88 @@
+// These tests run the real main on a simulated machine.
+import server/scenarios { CommandResult, run_command, start_command }
+
+const example: [u8] = embed "../examples/mylapore.txt"
+const example_output: [u8] = embed "../examples/mylapore.out"
+
+// Half the time the first street leaves 1 drum, and then going straight costs 1 + 2/3 * 4 km, where
+// a refill costs 3. The other legs add 1 and 2.
+const two_streets = """
+  capacity 2
+  start Depot
+  stop A: 1 at 50%, 2 at 50%
+  stop B: 1 at 1/3, 2 at 2/3
+  distance Depot <-> A: 1
+  distance A <-> B: 1
+  distance B <-> Depot: 2
+  """
+
+fn with_tool(scene: fn()) {
+  files: [(Str, [u8])] = [("round", example), ("bad", "capacity 2\nstart\n"), ("binary", [255])]
+  scenarios.run(main, autostart: false, files: files, scene)
+}
+
+test "the example round" with scenarios {
+  with_tool(() => {
+    expect run_command("round") == CommandResult { stdout: example_output.utf8_lossy() }
+  })
+}
+
+test "exact figures for a round that's worked by hand, from standard input" with scenarios {
+  with_tool(() => {
+    expect run_command("--exact -", input: two_streets) == CommandResult {
+      stdout: """
+        DRIVER'S CARD
+
+        Start at Depot with a full tank of 2 drums.
+        Go straight to A.
+
+        1. A
+           If you run dry here, refill at Depot and come back.
+           0 to 1 drums left:  REFILL at Depot, then go to B.
+           2 drums left:       Go straight to B.
+
+        2. B
+           If you run dry here, refill at Depot and come back.
+           When the street is served, return to Depot.
+
+        WHAT TO EXPECT                  With this card  Refilling only when empty
+
+        Expected distance                         6 km                    19/3 km
+
+        Chance of waiting for a refill
+        1. A                                         0                          0
+        2. B                                         0                        1/3
+
+        """,
+    }
+  })
+}
+
+test "a mistake in the round exits with 1, and prints no card" with scenarios {
+  with_tool(() => {
+    expect run_command("bad")
+      == CommandResult { exit_code: 1, stderr: "refill: bad: line 2: a place needs a name\n" }
+    expect run_command("-")
+      == CommandResult { exit_code: 1, stderr: "refill: -: there's no `capacity` line\n" }
+    expect run_command("binary")
+      == CommandResult { exit_code: 1, stderr: "refill: binary: this isn't UTF-8 text\n" }
+  })
+}
+
+test "a missing file or a wrong command line exits with 2" with scenarios {
+  with_tool(() => {
+    expect run_command("none")
+      == CommandResult { exit_code: 2, stderr: "refill: none: no such file or folder\n" }
+    expect run_command("").exit_code == 2
+    expect run_command("round --nope").exit_code == 2
+    expect run_command("--help").stdout.contains("usage: refill")
+  })
+}
+
+test "lost output exits with 3" with scenarios {
+  with_tool(() => {
+    process = start_command("round")
+    process.close_output()
+    expect process.wait_for_exit(1m) == 3
+  })
+}
