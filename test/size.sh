@@ -1,0 +1,23 @@
+#!/bin/sh
+# Runs the built program on a round far larger than a tanker's: 200 stops, a tank of 500 drums, 20
+# filling points, and 50 possible demands at each stop.
+set -eu
+
+awk -v stops=200 -v capacity=500 'BEGIN {
+  print "capacity", capacity
+  print "start Point 0"
+  for (p = 1; p < 20; p++) print "fill Point", p
+  for (s = 0; s < stops; s++) {
+    printf "stop Street %d: ", s
+    for (d = 1; d <= 50; d++) printf "%d at %d/1275%s", d * (1 + s % 13), d, (d < 50 ? ", " : "\n")
+    if (s > 0) printf "distance Street %d -> Street %d: 0.%d\n", s - 1, s, 100 + s * 37 % 900
+    for (p = 0; p < 20; p++) printf "distance Street %d <-> Point %d: %d.5\n", s, p, 1 + (s + p * p) % 29
+  }
+}' > round
+
+start=$(date +%s)
+"$PROGRAM" round > out
+echo "200 stops took $(( $(date +%s) - start )) s"
+
+[ "$(grep -c 'If you run dry here' out)" = 200 ]
+awk '/^Expected distance/ { shorter = $3 < $5 } END { exit !shorter }' out
