@@ -13,3 +13,17 @@
 4. The expected distances and the chances of waiting are exact. They are rounded only to be printed, and a street that might wait is never shown as 0%.
 5. The card gives the driver exactly one instruction for each stop and amount left, and it's the advised plan's.
 6. A round with a mistake in it, such as a missing distance or odds that don't add up, is refused. Nothing is guessed.
+
+## Other rules
+- If refilling and going straight are equally long, the card says to refill only if the tank isn't full and the next street may want more than is left.
+- If two filling points are equally good, the one that's listed first is used.
+- The card may send an empty tanker straight on, if an emergency trip from the next street is shorter than a refill on the way.
+- The card says to refill even with a full tank, if the given distances make the way by a filling point shorter than the direct one.
+- The card covers every amount from empty to full, even one that the odds rule out.
+- A street that takes exactly what's left doesn't wait. One that waits for several trips counts as waiting once.
+- Distances are rounded to the metre and chances to 0.1%, with a half going up. A chance that would round to 0% or 100% without being so is shown as `<0.1%` or `>99.9%`.
+- Capitals and extra spaces don't matter in a name, and a name can't have `->` in it.
+- A street may be visited twice, or also be a filling point. A place is 0 km from itself.
+- Only the order of the stops and of the filling points matters in the file. It needs at least one stop.
+- A distance is refused if it's given twice, or names a place that's neither a stop nor a filling point. So is an amount that's given twice in one stop's odds.
+- A number of drums, or the common denominator of one stop's chances, is refused above 2^56, and a distance above 2^55 metres.
