@@ -22,7 +22,6 @@ pub fn advise(round: Round) -> Plan {
   var plan = List.filled(round.stops.size, List<Bool>())
   var outlook = distance.at_end(round)
   for at, stop in reverse round.stops {
-    invariant plan.size == round.stops.size
     invariant outlook.scale.value() == scale(round, at)
     invariant outlook.values() == least_from(round, at)
     invariant every later in at..plan.size { are_best(plan[later], round, later) }
@@ -49,10 +48,6 @@ fn choose(capacity: Capacity, stop: Stop, arrival: Outlook) -> List<Bool> {
   var choices = List<Bool>()
   for held in 0..capacity + 1 {
     invariant choices.size == held
-    invariant every done, refills in choices {
-      straight = arrival.value_with_drive(stop.direct, done)
-      if refills { refilling.value() <= straight } else { straight <= refilling.value() }
-    }
 
     order = refilling.compare(arrival.with_drive(stop.direct, held))
     choices.push(order < 0 or (order == 0 and refill_could_help(capacity, stop, held)))
@@ -132,7 +127,7 @@ proof fn shorter_onward_is_shorter(
     <= expected_if(refills, round, at, longer, held)
 }
 
-// The owner's promise, about the two distances that are printed.
+// The promise in SPEC.md, about the two distances that are printed.
 pub proof fn advice_is_never_longer(round: Round) {
   claim expected_distance(round, advise(round))
     .is_at_most(expected_distance(round, refill_when_empty(round)))

@@ -13,6 +13,7 @@ fn bands(choices: [Bool]) -> List<Band> {
 
   var found = List<Band>(), low = 0
   for held in 1..choices.size {
+    // The amounts below `low` are in finished bands, and those from `low` on share one choice.
     invariant 0 <= low < held and tile(found, choices[..low])
     invariant every same in low..held { choices[same] == choices[low] }
 

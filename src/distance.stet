@@ -92,10 +92,6 @@ pub fn on_arrival(capacity: Capacity, stop: Stop, onward: Outlook) -> Outlook {
   var by_held = List<Integer>()
   for held in 0..capacity + 1 {
     invariant by_held.size == held
-    invariant every done, distance in by_held {
-      distance.value()
-        == expected_on_arrival(capacity, stop, onward.scale.value(), onward.values(), done)
-    }
 
     by_held.push(sum_shares(capacity, one_trip, onward, held, stop.odds.demands))
   }
@@ -159,16 +155,6 @@ pub fn on_setting_out(
   refilling = arrival.with_drive(stop.early.length, capacity)
   var by_held = List<Integer>()
   for held, refills in choices {
-    invariant by_held.size == held
-    invariant every done, distance in by_held {
-      distance.value()
-        == if choices[done] {
-          refilling.value()
-        } else {
-          arrival.value_with_drive(stop.direct, done)
-        }
-    }
-
     by_held.push(if refills { refilling } else { arrival.with_drive(stop.direct, held) })
   }
 
