@@ -11,3 +11,12 @@ pub spec fn Fraction.is_at_most(self, other: Fraction) -> Bool {
     and @numerator.value() * other.denominator.value()
       <= other.numerator.value() * @denominator.value()
 }
+
+// Whether it's from 0 to 1.
+pub spec fn Fraction.is_chance(self) -> Bool {
+  0 <= @numerator.value() <= @denominator.value() and @denominator.value() > 0
+}
+
+pub spec fn Fraction.is_zero(self) -> Bool { @numerator.value() == 0 }
+
+pub spec fn Fraction.is_one(self) -> Bool { @numerator.value() == @denominator.value() }

@@ -66,11 +66,57 @@ spec fn carried(capacity: Capacity, demands: [Demand], held: Int, onward: [Int])
   })
 }
 
+// Whether each of a day's demands is one that its stop has some chance of.
+pub spec fn can_happen(day: [Demand], round: Round) -> Bool {
+  day.size == round.stops.size and every at, demand in day {
+    demand.weight > 0 and round.stops[at].odds.demands.has(demand)
+  }
+}
+
+// Whether a street wants more than the tanker brings it on one day, if the driver follows the plan.
+pub spec fn waits_on(day: [Demand], round: Round, plan: [List<Bool>], street: Int) -> Bool {
+  require fits(plan, round), 0 <= street < day.size == round.stops.size
+
+  held = held_before(day, round, plan, street)
+  day[street].drums > if plan[street][held] { round.capacity } else { held }
+}
+
+// What the tank holds that day on setting out for stop `at`.
+spec fn held_before(day: [Demand], round: Round, plan: [List<Bool>], at: Int) -> Int {
+  require fits(plan, round), 0 <= at <= day.size == round.stops.size
+  decreases at
+  claim 0 <= result <= round.capacity
+
+  if at == 0 { return round.capacity }
+  held = held_before(day, round, plan, at - 1)
+  brought = if plan[at - 1][held] { round.capacity } else { held }
+  tank.left_after(round.capacity, brought, day[at - 1].drums)
+}
+
 // Returns a chance for each stop, in order. A street that waits for several trips counts once.
 pub fn chances(round: Round, plan: Plan) -> List<Fraction> {
   proved require fits(plan, round)
   claim result.size == round.stops.size
   claim every street, chance in result { is_chance_of_waiting(chance, round, plan, street) }
+  claim every street, chance in result { chance.is_chance() } by {
+    waits_on_some_days(round, plan, street, 0)
+  }
+
+  // No possible day is overlooked. If a street waits on even one, its chance isn't 0, and if it's
+  // spared on even one, its chance isn't 1.
+  claim every day: List<Demand> {
+    if can_happen(day, round) {
+      every street, chance in result {
+        if waits_on(day, round, plan, street) { not chance.is_zero() } else { not chance.is_one() }
+      }
+    }
+  } by {
+    if can_happen(day, round) {
+      prove every street in 0..round.stops.size { counts(day, round, plan, street, 0) } by {
+        day_counts(day, round, plan, street, 0)
+      }
+    }
+  }
 
   var waits = List<Fraction>()
 

@@ -94,3 +94,98 @@ proof fn all_days_with_one_more(round: Round, street: Int, at: Int) {
 
   if at < street { all_days_with_one_more(round, street, at + 1) }
 }
+
+// The days on which a street waits are some of all the days.
+proof fn waits_on_some_days(round: Round, plan: [List<Bool>], street: Int, at: Int) {
+  require fits(plan, round), 0 <= at <= street < round.stops.size
+  decreases street - at
+  claim are_up_to(waits_from(round, plan, street, at), all_days(round, street, at))
+
+  demands = round.stops[at].odds.demands
+  if at < street {
+    waits_on_some_days(round, plan, street, at + 1)
+    onward = waits_from(round, plan, street, at + 1)
+    most = all_days(round, street, at + 1)
+    prove every held in 0..=round.capacity {
+      0 <= carried(round.capacity, demands, held, onward) <= round.stops[at].odds.total * most
+    } by {
+      carried_is_bounded(round.capacity, demands, held, onward, most)
+    }
+  } else {
+    prove every held in 0..=round.capacity {
+      0 <= uncovered(demands, held) <= round.stops[at].odds.total
+    } by {
+      uncovered_is_bounded(demands, held)
+    }
+  }
+}
+
+spec fn are_up_to(weights: [Int], most: Int) -> Bool {
+  every weight in weights { 0 <= weight <= most }
+}
+
+// Whether the weight of waiting shows this day, at the amount that it sets out for stop `at` with.
+spec fn counts(day: [Demand], round: Round, plan: [List<Bool>], street: Int, at: Int) -> Bool {
+  require fits(plan, round), 0 <= at <= street < day.size == round.stops.size
+
+  weight = waits_from(round, plan, street, at)[held_before(day, round, plan, at)]
+  if waits_on(day, round, plan, street) { weight > 0 } else { weight < all_days(round, street, at) }
+}
+
+proof fn day_counts(day: [Demand], round: Round, plan: [List<Bool>], street: Int, at: Int) {
+  require fits(plan, round), can_happen(day, round), 0 <= at <= street < round.stops.size
+  decreases street - at
+  claim counts(day, round, plan, street, at)
+
+  demands = round.stops[at].odds.demands
+  held = held_before(day, round, plan, at)
+  brought = if plan[at][held] { round.capacity } else { held }
+  if at < street {
+    day_counts(day, round, plan, street, at + 1)
+    waits_on_some_days(round, plan, street, at + 1)
+    onward = waits_from(round, plan, street, at + 1)
+    carried_is_bounded(round.capacity, demands, brought, onward, all_days(round, street, at + 1))
+  } else {
+    uncovered_is_bounded(demands, brought)
+  }
+}
+
+// Each of these sums is within its bounds, and one demand is enough to move it off a bound.
+proof fn uncovered_is_bounded(demands: [Demand], held: Int) {
+  decreases demands.size
+  claim 0 <= uncovered(demands, held) <= demands.sum(demand => demand.weight)
+  claim every demand in demands {
+    if demand.weight > 0 {
+      if demand.drums > held {
+        uncovered(demands, held) > 0
+      } else {
+        uncovered(demands, held) < demands.sum(each => each.weight)
+      }
+    }
+  }
+
+  if demands.size > 0 { uncovered_is_bounded(demands[..demands.size - 1], held) }
+}
+
+proof fn carried_is_bounded(
+  capacity: Capacity,
+  demands: [Demand],
+  held: Int,
+  onward: [Int],
+  most: Int,
+) {
+  require 0 <= held <= capacity, onward.size == capacity + 1, are_up_to(onward, most)
+  decreases demands.size
+
+  spec sum = carried(capacity, demands, held, onward)
+  spec whole = demands.sum(demand => demand.weight) * most
+  claim 0 <= sum <= whole
+  claim every demand in demands {
+    next = onward[tank.left_after(capacity, held, demand.drums)]
+    if demand.weight > 0 { (next == 0 or sum > 0) and (next == most or sum < whole) }
+  }
+
+  if demands.size > 0 {
+    carried_is_bounded(capacity, demands[..demands.size - 1], held, onward, most)
+  }
+}
