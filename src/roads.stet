@@ -14,10 +14,58 @@ pub fn Place.new(name: Str) -> Place { Place { name, key: unicode.name_key(name)
 
 pub type Roads { lengths: Map<(Text, Text), RoadLength> = Map() }
 
-pub fn Roads.new() -> Roads { Roads {} }
+pub fn Roads.new() -> Roads {
+  claim every from: Place, to: Place { (result.given(from, to) is none) == (from.key != to.key) }
+
+  Roads {}
+}
+
+// The distance that was given for one direction, if any. A place is 0 from itself.
+pub spec fn Roads.given(self, from: Place, to: Place) -> Int? {
+  if from.key == to.key { return 0 }
+  length = @lengths.get((from.key, to.key)) else return none
+  length
+}
+
+// The length of a drive by way of a filling point, if both its distances were given.
+pub spec fn Roads.by_way_of(self, point: Place, from: Place, to: Place) -> Int? {
+  there = @given(from, point) else return none
+  onward = @given(point, to) else return none
+  there + onward
+}
+
+// Whether a refill is at one of the points, none of them is shorter, and none before it is as
+// short.
+pub spec fn Roads.is_shortest(
+  self,
+  refill: Refill,
+  from: Place,
+  to: Place,
+  points: [Place],
+) -> Bool {
+  any picked, point in points {
+    point.name == refill.point
+      and @by_way_of(point, from, to) == refill.length
+      and every at, other in points {
+        if @by_way_of(other, from, to) is some(length) {
+          if at < picked { refill.length < length } else { refill.length <= length }
+        }
+      }
+  }
+}
 
 // Records the distance in one direction.
 pub fn Roads.add(edit self, from: Place, to: Place, length: RoadLength) {
+  claim fails == ((old self).given(from, to) is not none)
+  claim every a: Place, b: Place {
+    @given(a, b)
+      == if succeeds and a.key == from.key and b.key == to.key {
+        length
+      } else {
+        (old self).given(a, b)
+      }
+  }
+
   if from.key == to.key {
     fail Mistake { message: "a distance needs two different places" }
   }
@@ -34,6 +82,8 @@ fn Roads.length(self, from: Place, to: Place) -> RoadLength? {
 }
 
 pub fn Roads.direct(self, from: Place, to: Place) -> Metres {
+  claim if @given(from, to) is some(length) { succeeds and result == length } else { fails }
+
   @length(from, to)
     else fail Mistake { message: "no distance is given from {from.name} to {to.name}" }
 }
@@ -41,9 +91,19 @@ pub fn Roads.direct(self, from: Place, to: Place) -> Metres {
 // The shortest drive from one place to another by way of a filling point, among those whose two
 // distances are given. On a tie, it's the one that's listed first.
 pub fn Roads.shortest_refill(self, from: Place, to: Place, points: [Place]) -> Refill? {
-  refills = points.filter_map(point => {
-    Refill { point: point.name, length: (try @length(from, point)) + (try @length(point, to)) }
-  })
+  claim if result is some(refill) { @is_shortest(refill, from, to, points) }
+  claim (result is none) == every point in points { @by_way_of(point, from, to) is none }
 
-  refills.min_by(refill => refill.length)
+  var best: Refill? = none
+  for at, point in points {
+    invariant if best is some(refill) { @is_shortest(refill, from, to, points[..at]) }
+    invariant (best is none) == every other in points[..at] { @by_way_of(other, from, to) is none }
+
+    there = @length(from, point) else continue
+    onward = @length(point, to) else continue
+    if best is some(refill) and refill.length <= there + onward { continue }
+    best = Refill { point: point.name, length: there + onward }
+  }
+
+  best
 }
