@@ -11,6 +11,12 @@ type Kilometres = Decimal(3)
 data StopLine { place: Place, odds: Odds }
 data DistanceLine { line: Int, from: Place, to: Place, is_two_way: Bool, length: RoadLength }
 
+// Whether this line gives the distance in one direction.
+spec fn DistanceLine.gives(self, from: Place, to: Place) -> Bool {
+  (@from.key == from.key and @to.key == to.key)
+    or (@is_two_way and @from.key == to.key and @to.key == from.key)
+}
+
 // What the file says, before its lines are checked against each other.
 type Draft {
   capacity: Capacity? = none,
@@ -100,13 +106,29 @@ fn parse_length(text: Str) -> RoadLength {
 
 fn expected(form: Str) -> Mistake { Mistake { message: "expected `{form}`" } }
 
+// Whether the roads have each line's distance, and no others.
+spec fn are_as_listed(roads: Roads, lines: [DistanceLine]) -> Bool {
+  every from: Place, to: Place {
+    (every line in lines {
+      if line.gives(from, to) { roads.given(from, to) == line.length }
+    })
+      and (roads.given(from, to) is none
+        or from.key == to.key
+        or any line in lines { line.gives(from, to) })
+  }
+}
+
 // A name that's only in a distance is refused, since it's probably a misspelling of another.
 fn Draft.roads(self) -> Roads {
+  claim if succeeds { are_as_listed(result, @distances) }
+
   var known = Set.of(@filling_points.map(point => point.key))
   for stop in @stops { known.add(stop.place.key) }
 
   var roads = Roads()
-  for distance in @distances {
+  for done, distance in @distances {
+    invariant are_as_listed(roads, @distances[..done])
+
     {
       for place in [distance.from, distance.to] {
         if not known.has(place.key) {
@@ -124,7 +146,23 @@ fn Draft.roads(self) -> Roads {
   roads
 }
 
+// Whether a round has this draft's stops in order, and takes all its distances from the roads.
+spec fn Draft.describes(self, round: Round, roads: Roads) -> Bool {
+  start = @start else return false
+  last = @stops.last() else return false
+  round.capacity == @capacity
+    and round.start == start.name
+    and round.home == roads.given(last.place, start)
+    and round.stops.size == @stops.size
+    and every at, stop in round.stops {
+      previous = if at == 0 { start } else { @stops[at - 1].place }
+      is_located(stop, @stops[at], previous, roads, @filling_points)
+    }
+}
+
 fn Draft.round(self) -> Round {
+  claim if succeeds { @roads() returns roads and @describes(result, roads) }
+
   capacity = @capacity else fail Mistake { message: "there's no `capacity` line" }
   start = @start else fail Mistake { message: "there's no `start` line" }
   last = @stops.last() else fail Mistake { message: "there's no `stop` line" }
@@ -138,8 +176,32 @@ fn Draft.round(self) -> Round {
   Round { capacity, start: start.name, stops, home: roads.direct(last.place, start) }
 }
 
+// Whether a stop has its line's odds, the given distance, and the best filling point for each
+// drive.
+spec fn is_located(
+  stop: Stop,
+  line: StopLine,
+  previous: Place,
+  roads: Roads,
+  points: [Place],
+) -> Bool {
+  stop.name == line.place.name
+    and stop.odds == line.odds
+    and stop.direct == roads.given(previous, line.place)
+    and roads.is_shortest(stop.early, previous, line.place, points)
+    and roads.is_shortest(stop.emergency, line.place, line.place, points)
+}
+
 // Looks up the distances that a stop needs.
 fn locate(stop: StopLine, previous: Place, roads: Roads, points: [Place]) -> Stop {
+  claim if succeeds { is_located(result, stop, previous, roads, points) }
+
+  // A stop is refused only for a distance that it can't do without.
+  claim succeeds
+    == (roads.given(previous, stop.place) is not none
+      and (any point in points { roads.by_way_of(point, previous, stop.place) is not none })
+      and (any point in points { roads.by_way_of(point, stop.place, stop.place) is not none }))
+
   name = stop.place.name
   direct = roads.direct(previous, stop.place)
   emergency = roads.shortest_refill(stop.place, stop.place, points)
