@@ -166,6 +166,7 @@ pub fn expected_distance(round: Round, plan: Plan) -> Fraction {
   proved require fits(plan, round)
   claim result.numerator.value() == expected_from(round, plan, 0)[round.capacity]
   claim result.denominator.value() == scale(round, 0)
+  claim result.is_valid() by { never_negative(round, plan, 0) }
 
   var outlook = at_end(round)
   for at, stop in reverse round.stops {
@@ -177,4 +178,18 @@ pub fn expected_distance(round: Round, plan: Plan) -> Fraction {
   }
 
   Fraction { numerator: outlook.by_held[round.capacity], denominator: outlook.scale }
+}
+
+proof fn never_negative(round: Round, plan: [List<Bool>], at: Int) {
+  require fits(plan, round), 0 <= at <= round.stops.size
+  decreases round.stops.size - at
+  claim every distance in expected_from(round, plan, at) { distance >= 0 }
+
+  if at < round.stops.size {
+    never_negative(round, plan, at + 1)
+    onward = expected_from(round, plan, at + 1)
+    prove every held in 0..=round.capacity {
+      expected_if(plan[at][held], round, at, onward, held) >= 0
+    }
+  }
 }

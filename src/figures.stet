@@ -5,43 +5,114 @@ import ./fraction { Fraction }
 pub type Style = rounded | exact
 
 pub fn distance(metres: Fraction, style: Style) -> Text {
-  kilometres = Fraction { ..metres, denominator: metres.denominator.mul_int(1000) }
-  match style {
-    :rounded => "{to_places(kilometres, 3)} km"
-    :exact => "{lowest_terms(kilometres)} km"
+  proved require metres.is_valid()
+  claim if style == :rounded {
+    whole = nearest(metres, 1)
+    result == signed_decimal(whole / 1000) + "." + zero_padded(whole % 1000, 3) + " km"
   }
+
+  if style == :exact {
+    return "{exact(Fraction { ..metres, denominator: metres.denominator.mul_int(1000) })} km"
+  }
+
+  kilometres =
+    rounded(metres, 1).div_rem_truncated(Integer.from_int(1000)) else panic("1000 isn't 0")
+  rest = kilometres.remainder.to_int() else panic("the remainder is below 1000")
+  "{kilometres.quotient.decimal()}.{rest.zero_pad(3)} km"
 }
 
 // Only what can't happen is shown as 0%, and only what's certain as 100%.
 pub fn chance(fraction: Fraction, style: Style) -> Text {
-  if style == :exact { return lowest_terms(fraction) }
+  proved require fraction.is_chance()
+  claim if not fraction.is_zero() { reads_above_zero(result) }
+  claim if style == :rounded {
+    (result == "0%") == fraction.is_zero() and (result == "100%") == fraction.is_one()
+  }
+
+  claim if style == :rounded and not fraction.is_zero() and not fraction.is_one() {
+    tenths = nearest(fraction, 1000)
+    if tenths == 0 {
+      result == "<0.1%"
+    } else if tenths == 1000 {
+      result == ">99.9%"
+    } else {
+      tenths < 1000
+        and result == signed_decimal(tenths / 10) + "." + signed_decimal(tenths % 10) + "%"
+    }
+  }
+
+  if style == :exact { return exact(fraction) }
   if fraction.numerator.is_zero() { return "0%" }
+  proof fraction.numerator.equals_by_value(fraction.denominator)
   if fraction.numerator == fraction.denominator { return "100%" }
 
-  match to_places(Fraction { ..fraction, numerator: fraction.numerator.mul_int(100) }, 1) {
-    "0.0" => "<0.1%"
-    "100.0" => ">99.9%"
-    percentage => "{percentage}%"
+  match rounded(fraction, 1000).to_int() else panic("a chance is at most 1") {
+    0 => "<0.1%"
+    1000 => ">99.9%"
+    tenths => "{tenths / 10}.{tenths % 10}%"
   }
 }
 
-// A half is rounded up.
-fn to_places(fraction: Fraction, places: Size) -> Text {
-  units = fraction.numerator.mul_int(10.pow(places)).div_rounded(fraction.denominator, :half_up)
+// Whether a figure has a digit other than 0, apart from any denominator.
+pub spec fn reads_above_zero(figure: [u8]) -> Bool {
+  any at, byte in figure { '1' <= byte <= '9' and not figure[..at].has('/') }
+}
+
+// The whole number that's nearest to `factor` times the fraction. A half goes up.
+pub spec fn nearest(fraction: Fraction, factor: Int) -> Int {
+  require fraction.is_valid()
+
+  (2 * factor * fraction.numerator.value() + fraction.denominator.value())
+    / (2 * fraction.denominator.value())
+}
+
+fn rounded(fraction: Fraction, factor: Size) -> Integer {
+  proved require fraction.is_valid()
+  claim result.value() == nearest(fraction, factor)
+
+  fraction.numerator.mul_int(factor).div_rounded(fraction.denominator, :half_up)
     else panic("a denominator is never 0")
-  digits = units.decimal().pad_start(places + 1, '0')
-  point = digits.size - places
-  "{digits[..point]}.{digits[point..]}"
 }
 
-fn lowest_terms(fraction: Fraction) -> Text {
+fn exact(fraction: Fraction) -> Text {
+  proved require fraction.is_valid()
+  claim if not fraction.is_zero() { reads_above_zero(result) }
+
+  lowest = lowest_terms(fraction)
+  numerator = lowest.numerator.decimal()
+  proof starts_above_zero(lowest.numerator.value())
+  if lowest.denominator.to_int() == 1 {
+    numerator
+  } else {
+    "{numerator}/{lowest.denominator.decimal()}"
+  }
+}
+
+proof fn starts_above_zero(number: Int) {
+  decreases number
+  require number >= 0
+  claim if number > 0 { '1' <= signed_decimal(number)[0] <= '9' }
+
+  if number >= 10 { starts_above_zero(number / 10) }
+}
+
+fn lowest_terms(fraction: Fraction) -> Fraction {
+  proved require fraction.is_valid()
+  claim result.is_valid() and result.is_zero() == fraction.is_zero()
+  claim result.is_at_most(fraction) and fraction.is_at_most(result)
+
   common = fraction.numerator.magnitude.gcd(fraction.denominator.magnitude).to_integer()
-  numerator = divide(fraction.numerator, common)
-  denominator = divide(fraction.denominator, common)
-  if denominator.to_int() == 1 { numerator.decimal() } else { "{numerator}/{denominator}" }
+  Fraction {
+    numerator: divide(fraction.numerator, common),
+    denominator: divide(fraction.denominator, common),
+  }
 }
 
+// The library's `gcd` isn't proved, so this checks that the factor really is one.
 fn divide(number: Integer, factor: Integer) -> Integer {
+  claim result.value() * factor.value() == number.value()
+
   division = number.div_rem_truncated(factor) else panic("a common factor is never 0")
+  if not division.remainder.is_zero() { panic("a common factor leaves no remainder") }
   division.quotient
 }

@@ -23,3 +23,13 @@ test "exact figures are in lowest terms" {
   expect chance(ratio(6, 8), :exact) == "3/4"
   expect chance(ratio(8, 8), :exact) == "1"
 }
+
+test "figures that outgrow an Int keep every digit" {
+  huge = Integer.from_int(10).pow(30)
+  one = Integer.from_int(1)
+  expect distance(Fraction { numerator: huge.add_int(7), denominator: one }, :rounded)
+    == "1{"0".repeat(27)}.007 km"
+  expect chance(Fraction { numerator: one, denominator: huge }, :rounded) == "<0.1%"
+  expect chance(Fraction { numerator: one, denominator: huge }, :exact) == "1/1{"0".repeat(30)}"
+  expect chance(Fraction { numerator: huge.sub_int(1), denominator: huge }, :rounded) == ">99.9%"
+}

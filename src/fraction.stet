@@ -12,9 +12,11 @@ pub spec fn Fraction.is_at_most(self, other: Fraction) -> Bool {
       <= other.numerator.value() * @denominator.value()
 }
 
+pub spec fn Fraction.is_valid(self) -> Bool { @numerator.value() >= 0 and @denominator.value() > 0 }
+
 // Whether it's from 0 to 1.
 pub spec fn Fraction.is_chance(self) -> Bool {
-  0 <= @numerator.value() <= @denominator.value() and @denominator.value() > 0
+  @is_valid() and @numerator.value() <= @denominator.value()
 }
 
 pub spec fn Fraction.is_zero(self) -> Bool { @numerator.value() == 0 }
