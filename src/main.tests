@@ -58,6 +58,27 @@ test "exact figures for a round that's worked by hand, from standard input" with
   })
 }
 
+test "a street that waits on one day in 10^30 isn't shown as 0%" with scenarios {
+  // The second visit waits only if it and the first both want their larger amount.
+  round = """
+    capacity 2
+    start Depot
+    stop A: 0 at 99.9999999999999%, 1 at 0.0000000000001%
+    stop A: 1 at 99.9999999999999%, 2 at 0.0000000000001%
+    stop A: 0 at 0.0000000000001%, 3 at 99.9999999999999%
+    distance Depot <-> A: 1
+    """
+
+  with_tool(() => {
+    expect run_command("-", input: round).stdout.ends_with("""
+      1. A                                        0%                         0%
+      2. A                                     <0.1%                      <0.1%
+      3. A                                    >99.9%                     >99.9%
+
+      """)
+  })
+}
+
 test "a mistake in the round exits with 1, and prints no card" with scenarios {
   with_tool(() => {
     expect run_command("bad")

@@ -4,7 +4,7 @@ import ./advice
 import ./card
 import ./distance { expected_distance }
 import ./figures { Style }
-import ./round { Plan, Round, fits, refill_when_empty }
+import ./round { Demand, Plan, Round, fits, refill_when_empty }
 import ./waiting
 
 pub fn text(round: Round, style: Style) -> Text {
@@ -29,15 +29,32 @@ fn comparison(round: Round, advised: Plan, style: Style) -> Text {
     ["Chance of waiting for a refill"],
   ]
 
-  advised_waits = waiting.chances(round, advised)
-  usual_waits = waiting.chances(round, usual)
+  advised_waits = waits_column(round, advised, style)
+  usual_waits = waits_column(round, usual, style)
   for at, stop in round.stops {
-    rows.push([
-      "{at + 1}. {stop.name}",
-      figures.chance(advised_waits[at], style),
-      figures.chance(usual_waits[at], style),
-    ])
+    rows.push(["{at + 1}. {stop.name}", advised_waits[at], usual_waits[at]])
   }
 
   unicode.format_table(rows, [:left, :right, :right])
+}
+
+// Each street's chance of waiting under one plan, as it's printed.
+fn waits_column(round: Round, plan: Plan, style: Style) -> List<Text> {
+  proved require fits(plan, round)
+  claim result.size == round.stops.size
+
+  // A street that might wait is never shown as 0%, nor one that might be spared as 100%.
+  claim every day: List<Demand> {
+    if waiting.can_happen(day, round) {
+      every street, figure in result {
+        if waiting.waits_on(day, round, plan, street) {
+          figures.reads_above_zero(figure)
+        } else {
+          style == :exact or figure != "100%"
+        }
+      }
+    }
+  }
+
+  waiting.chances(round, plan).map(chance => figures.chance(chance, style))
 }
