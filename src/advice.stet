@@ -44,6 +44,16 @@ fn choose(capacity: Capacity, stop: Stop, arrival: Outlook) -> List<Bool> {
     if refills { refilling <= straight } else { straight <= refilling }
   }
 
+  // On a tie, the driver refills just if there's room, and the next street may want more.
+  claim every held, refills in result {
+    if arrival.value_with_drive(stop.early.length, capacity)
+        == arrival.value_with_drive(stop.direct, held) {
+      refills
+        == (held < capacity
+          and any demand in stop.odds.demands { demand.weight > 0 and demand.drums > held })
+    }
+  }
+
   refilling = arrival.with_drive(stop.early.length, capacity)
   var choices = List<Bool>()
   for held in 0..capacity + 1 {

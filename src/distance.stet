@@ -106,7 +106,8 @@ fn sum_shares(
   held: Drums,
   demands: [Demand],
 ) -> Integer {
-  require held <= capacity, onward.by_held.size == capacity + 1
+  proved require held <= capacity
+  require onward.by_held.size == capacity + 1
   claim result.value()
     == demands.sum(demand => share(capacity, one_trip.value(), onward.values(), held, demand))
 

@@ -21,7 +21,7 @@ pub spec fn left_after(capacity: Capacity, held: Int, demand: Int) -> Int {
 
 // The driver pours what the tank holds, and fetches a full tank for as long as more is wanted.
 pub fn serve(capacity: Capacity, held: Drums, demand: Drums) -> Delivery {
-  require held <= capacity
+  proved require held <= capacity
 
   // The street gets exactly its demand, out of what the tanker brought and fetched.
   claim held + result.trips * capacity - result.left == demand

@@ -175,7 +175,8 @@ fn visit_stop(capacity: Capacity, stop: Stop, choices: [Bool], weights: [Integer
 
 // Adds the days that arrive with `held` drums, whose weight so far is `weight`.
 fn Visit.add_days(edit self, capacity: Capacity, held: Drums, weight: Integer, demands: [Demand]) {
-  require held <= capacity, @after.size == capacity + 1
+  proved require held <= capacity
+  require @after.size == capacity + 1
   claim @after.size == capacity + 1
   claim @waiting.value() == (old @waiting).value() + weight.value() * uncovered(demands, held)
   claim every onward: Onward {
