@@ -41,6 +41,8 @@ test "other mistakes are named" {
 test "numbers that are too large are refused" {
   expect refusal("99999999999999999 at 100%") == "`99999999999999999` is too many drums to count"
   expect refusal("1 at 1/99999999999999999999") == too_fine().message
+  expect refusal("1 at 100.00000000000000%") == "accepted"
+  expect refusal("1 at 100.000000000000000%") == too_fine().message
   expect refusal("1 at 1/4000000007, 2 at 1/4000000009") == too_fine().message
 }
 
@@ -52,5 +54,28 @@ test "counts of past days keep their proportions" (counts: Counts) {
   expect odds.demands.size == counts.size
   for at, demand in odds.demands {
     expect demand.drums == at and demand.weight * days == Int(counts[at]) * odds.total
+  }
+}
+
+type Hundredths = Int where 1 <= it <= 2499
+type FirstShares = List<Hundredths> where 1 <= it.size <= 4
+
+test "percentages are read exactly, and refused if they're even 0.01% out" (first: FirstShares) {
+  rest = 10_000 - first.sum()
+  for error in -1..=1 {
+    var shares: List<Int> = first.map(share => Int(share))
+    shares.push(rest + error)
+    text = List
+      .filled_by(shares.size, at => "{at} at {shares[at] / 100}.{(shares[at] % 100).zero_pad(2)}%")
+      .join(", ")
+    if error != 0 {
+      expect refusal(text)
+        == "the chances add up to {if error < 0 { "less" } else { "more" }} than 100%"
+      continue
+    }
+
+    odds = parse(text)
+    expect odds.demands.map(demand => demand.weight * 10_000)
+      == shares.map(share => share * odds.total)
   }
 }

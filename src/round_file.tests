@@ -65,6 +65,10 @@ test "spacing, capitals, Windows line ends and the order of other lines don't ma
   expect parse((lines[7..] + lines[..7]).join("\n")) == round
 }
 
+test "a distance may have more zeros, or an exponent" {
+  expect parse(sample.replace("1.25", each("1.25000", "125e-2"))) == parse(sample)
+}
+
 test "a name may be in Tamil or have punctuation, but can't control the terminal" {
   name = each("கச்சேரி சாலை", "#4, Block B: North-East")
   expect parse(sample.replace("First St", name)).stops[0].name == name
