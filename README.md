@@ -63,13 +63,23 @@ A round of 200 stops, with a tank of 500 drums and 50 possible demands at each s
 
 ## What's proved, and what's only tested
 Proved, for every round that the program finishes:
-- Serving a street gives it exactly its demand, in no more trips than it needs, and leaves the tank between empty and full (src/tank.stet).
+- The tanker reaches each street with between nothing and a full tank. Serving the street gives it exactly its demand, in no more trips than it needs, and leaves the tank in that range (src/tank.stet).
+- Once the file's lines are read, the round has their stops in order, and uses only the distances that they give, in the directions that they give them (src/round_file.stet).
+- The filling point for a leg or an emergency trip is the shortest of those whose distances are given, and the first listed on a tie (src/roads.stet).
 - A plan's expected distance, before it's rounded, is exactly what the definition in src/distance.stet gives.
-- The advised plan's expected distance is never longer than that of refilling only when empty, or of any other choice of where to refill by the drums left (src/advice.stet). This takes the filling point for each leg as given.
+- The advised plan's expected distance is never longer than that of refilling only when empty, or of any other choice of where to refill by the drums left. That still holds if the other plan uses a farther filling point for any leg, or for any street's emergency trips (src/advice.stet).
+- Each street's chance of waiting, before it's rounded, is exactly what the definition in src/waiting.stet gives, and is from 0 to 1.
+- If there's any possible day on which a street waits, the figure that's written for it isn't zero, with or without `--exact`. If there's any on which it doesn't, its rounded figure isn't 100% (src/report.stet).
+- A rounded figure is the nearest metre or 0.1%, with a half going up, apart from `<0.1%` and `>99.9%` (src/figures.stet).
 - The ranges of drums that the card is written from have no gap or overlap, and each has the plan's choice (src/card.stet).
 
-Only tested:
-- The chances of waiting, and that the definition of the expected distance is the right one. Both are compared with a model that drives every possible day of small rounds, a drum at a time.
-- Reading the file, refusing its mistakes, picking the filling points, settling ties, rounding, and the printed words. test/cross_check.py also follows the printed card on random rounds, and compares it with every possible plan.
+The proofs start after each line of the file is read, and stop before the card's lines are written and the figures are put in their table. They rely on the claims of Stet's own libraries.
 
-Checked at run time: that each stop's chances add up to 100%, and that the tank is within its capacity on arriving at a street.
+Only tested:
+- That the two definitions are the right ones. Both are compared with a model that drives every possible day of small rounds, a drum at a time.
+- Reading each line, matching names, keeping the stops and filling points in the file's order, refusing mistakes in a line, and accepting every round that has none.
+- The card's words, which figure goes in which row and column, and the fractions that `--exact` writes.
+- That the card settles a tie between refilling and going straight as NOTES.md says. Only the step that chooses for one stop is proved to.
+- The built program as a whole. test/cross_check.py follows the printed card on random rounds of up to 7 stops, 15 drums and 5 filling points, with distances left out, streets visited twice and stops that are filling points. It checks each line of the card, each figure, and that a round is refused just when it lacks a distance that it needs. On the smallest rounds, it also tries every possible plan.
+
+Checked at run time: that each stop's chances add up to 100%, and that putting a fraction in lowest terms doesn't change its value.
