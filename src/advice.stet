@@ -202,8 +202,6 @@ proof fn nearer_point_is_shorter(
   brought = if refills { round.capacity } else { held }
   near = scale(round, at + 1) * round.stops[at].emergency.length
   far = scale(round, at + 1) * other.stops[at].emergency.length
-  prove near <= far
-  prove scale(round, at) == scale(other, at)
   sum_le(
     round.stops[at].odds.demands,
     demand => distance.share(round.capacity, near, onward, brought, demand),

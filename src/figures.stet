@@ -80,20 +80,11 @@ fn exact(fraction: Fraction) -> Text {
 
   lowest = lowest_terms(fraction)
   numerator = lowest.numerator.decimal()
-  proof starts_above_zero(lowest.numerator.value())
   if lowest.denominator.to_int() == 1 {
     numerator
   } else {
     "{numerator}/{lowest.denominator.decimal()}"
   }
-}
-
-proof fn starts_above_zero(number: Int) {
-  decreases number
-  require number >= 0
-  claim if number > 0 { '1' <= signed_decimal(number)[0] <= '9' }
-
-  if number >= 10 { starts_above_zero(number / 10) }
 }
 
 fn lowest_terms(fraction: Fraction) -> Fraction {

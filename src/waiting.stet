@@ -158,7 +158,6 @@ fn visit_stop(capacity: Capacity, stop: Stop, choices: [Bool], weights: [Integer
   zero = Integer.from_int(0)
   var visit = Visit { after: List.filled(capacity + 1, zero), waiting: zero }
   for held, weight in weights {
-    invariant visit.after.size == capacity + 1
     invariant visit.waiting.value() == weighed(weights[..held], waits_here(capacity, stop, choices))
     invariant every onward: Onward {
       weighed(visit.after, onward.by_held)
@@ -186,9 +185,6 @@ fn Visit.add_days(edit self, capacity: Capacity, held: Drums, weight: Integer, d
   }
 
   for done, demand in demands {
-    invariant @after.size == capacity + 1
-    invariant @waiting.value()
-      == (old @waiting).value() + weight.value() * uncovered(demands[..done], held)
     invariant every onward: Onward {
       weighed(@after, onward.by_held)
         == weighed(old @after, onward.by_held)

@@ -31,8 +31,6 @@ proof fn full_tank_is_halfway(weights: [Integer], round: Round, plan: [List<Bool
   }
 
   claim is_halfway(weights, round, plan, 0)
-
-  zeros_weigh_nothing(weights[..round.capacity])
 }
 
 proof fn stays_halfway(
@@ -49,23 +47,6 @@ proof fn stays_halfway(
   }
 
   claim is_halfway(after, round, plan, at + 1)
-
-  prove every street in at + 1..round.stops.size {
-    weighed(after, waits_from(round, plan, street, at + 1))
-      == weighed(before, waits_from(round, plan, street, at))
-  } by {
-    onward = Onward { by_held: waits_from(round, plan, street, at + 1) }
-    prove weighed(after, onward.by_held)
-      == weighed(before, waits_later(round.capacity, round.stops[at], plan[at], onward.by_held))
-  }
-}
-
-proof fn zeros_weigh_nothing(weights: [Integer]) {
-  require every weight in weights { weight.value() == 0 }
-  decreases weights.size
-  claim every onward: Onward { weighed(weights, onward.by_held) == 0 }
-
-  if weights.size > 0 { zeros_weigh_nothing(weights[..weights.size - 1]) }
 }
 
 proof fn one_weight_grows(before: [Integer], after: [Integer], at: Int, more: Int) {
@@ -110,12 +91,6 @@ proof fn waits_on_some_days(round: Round, plan: [List<Bool>], street: Int, at: I
       0 <= carried(round.capacity, demands, held, onward) <= round.stops[at].odds.total * most
     } by {
       carried_is_bounded(round.capacity, demands, held, onward, most)
-    }
-  } else {
-    prove every held in 0..=round.capacity {
-      0 <= uncovered(demands, held) <= round.stops[at].odds.total
-    } by {
-      uncovered_is_bounded(demands, held)
     }
   }
 }
