@@ -65,6 +65,11 @@ test "spacing, capitals, Windows line ends and the order of other lines don't ma
   expect parse((lines[7..] + lines[..7]).join("\n")) == round
 }
 
+test "a stop isn't lost in a comment that ends with a lone carriage return" {
+  round = parse("{sample}\n# And once more.\rstop First St: 1 at 100%")
+  expect round.stops.map(stop => stop.name) == ["First St", "Second St", "First St"]
+}
+
 test "a distance may have more zeros, or an exponent" {
   expect parse(sample.replace("1.25", each("1.25000", "125e-2"))) == parse(sample)
 }
