@@ -70,6 +70,29 @@ test "a stop isn't lost in a comment that ends with a lone carriage return" {
   expect round.stops.map(stop => stop.name) == ["First St", "Second St", "First St"]
 }
 
+// Each way that Unicode has to end a line.
+table LineEnd         | text: Str {
+  line_feed           | "\n"
+  windows             | "\r\n"
+  carriage_return     | "\r"
+  vertical_tab        | "\u{b}"
+  form_feed           | "\u{c}"
+  next_line           | "\u{85}"
+  line_separator      | "\u{2028}"
+  paragraph_separator | "\u{2029}"
+}
+
+test "every line counts, and keeps its number, however the lines end" (ends: [LineEnd; 24]) {
+  var text = ""
+  for at, line in sample.lines() {
+    // The space keeps a CR and an LF apart where the line is blank.
+    text.add("# A comment{ends[2 * at].text} {line}{ends[2 * at + 1].text}")
+  }
+
+  expect parse(text) == parse(sample)
+  expect refusal(text + "fill") == (25, "a place needs a name")
+}
+
 test "a distance may have more zeros, or an exponent" {
   expect parse(sample.replace("1.25", each("1.25000", "125e-2"))) == parse(sample)
 }
