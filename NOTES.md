@@ -24,6 +24,7 @@
 - Distances are rounded to the metre and chances to 0.1%, with a half going up. A chance that would round to 0% or 100% without being so is shown as `<0.1%` or `>99.9%`.
 - Capitals and extra spaces don't matter in a name, and a name can't have `->` in it.
 - A street may be visited twice, or also be a filling point. A place is 0 km from itself.
+- A line ends at any of Unicode's line breaks: LF, CR LF, a lone CR, a vertical tab, a form feed, U+0085, U+2028 or U+2029.
 - Only the order of the stops and of the filling points matters in the file. It needs at least one stop.
 - A distance is refused if it's given twice, or names a place that's neither a stop nor a filling point. So is an amount that's given twice in one stop's odds.
 - A number of drums, or the common denominator of one stop's chances, is refused above 2^56, and a distance above 2^55 metres. So is a number above 2^56 in a chance as it's written, which allows a percentage 14 decimal places.

@@ -1,5 +1,6 @@
 // Reads the dispatcher's file, whose format README.md describes.
 import printf
+import unicode
 import ./mistake { Mistake }
 import ./odds
 import ./roads { Place, RoadLength, Roads }
@@ -28,15 +29,25 @@ type Draft {
 
 pub fn parse(text: Str) -> Round {
   var draft = Draft {}
-  for index, line in text.lines() {
+  for index, line in split_lines(text) {
     draft.add_line(index + 1, single_spaced(line)) catch e { fail Mistake { ..e, line: index + 1 } }
   }
 
   draft.round()
 }
 
-// Text that's pasted from elsewhere may have tabs and no-break spaces. Other control characters
-// are replaced, since names are printed to a terminal.
+// Text that's pasted from elsewhere may have line breaks other than LF and CR LF. If one were
+// missed, a comment would swallow the line after it.
+fn split_lines(text: Str) -> List<Str> {
+  text.lines().flat_map(line => unicode.split_where(line, ends_line))
+}
+
+fn ends_line(char: Char) -> Bool {
+  char is '\r' | '\u{b}' | '\u{c}' | '\u{85}' | '\u{2028}' | '\u{2029}'
+}
+
+// Tabs and no-break spaces count as spaces. Other control characters are replaced, since names are
+// printed to a terminal.
 fn single_spaced(line: Str) -> Text {
   var spaced = ""
   for char in line.chars {
