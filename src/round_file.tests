@@ -148,6 +148,12 @@ test "what's missing is named, and never guessed" {
     == "no filling point has distances both from First St and to Second St"
 }
 
+test "a filling point that's meant to be a street isn't dropped for how it's written" {
+  name = each("Secnd St", "Second St # has a tap", "First St, Second St", "Second St\u{200b}")
+  expect refusal("{sample}\nfill {name}")
+    == (none, "the filling point {name} isn't a stop, and no distance is given to or from it")
+}
+
 test "a damaged file is read or refused, and never panics" (at: u16, cut: u8, inserted: Text) {
   from = Int(at) % sample.size
   _ = refusal(sample[..from] + inserted + sample[min(from + Int(cut), sample.size)..])
