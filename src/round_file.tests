@@ -154,6 +154,36 @@ test "a filling point that's meant to be a street isn't dropped for how it's wri
     == (none, "the filling point {name} isn't a stop, and no distance is given to or from it")
 }
 
+type Name = depot | lake | luz | adyar
+type Fills = List<Name> where it.size <= 3
+type Visits = List<Name> where 1 <= it.size <= 3
+
+// A round with every distance between its places, and a `|` after each use of a name.
+fn marked_round(start: Name, fills: Fills, visits: Visits) -> Text {
+  var text = "capacity 2\nstart {start.name}|\n"
+  for fill in fills { text.add("fill {fill.name}|\n") }
+  for visit in visits { text.add("stop {visit.name}|: 1 at 100%\n") }
+
+  places = Name.all.filter(name => name == start or fills.has(name) or visits.has(name))
+  for at, from in places {
+    for to in places[..at] { text.add("distance {from.name}| <-> {to.name}|: 1\n") }
+  }
+
+  text
+}
+
+test "a round is refused if any one use of a name is misspelled" (
+  start: Name,
+  fills: Fills,
+  visits: Visits,
+) {
+  pieces = marked_round(start, fills, visits).split('|').list()
+  expect parse(pieces.join("")) succeeds
+  for slip in 1..pieces.size {
+    expect parse(pieces[..slip].join("") + "x" + pieces[slip..].join("")) fails Mistake { .. }
+  }
+}
+
 test "a damaged file is read or refused, and never panics" (at: u16, cut: u8, inserted: Text) {
   from = Int(at) % sample.size
   _ = refusal(sample[..from] + inserted + sample[min(from + Int(cut), sample.size)..])
