@@ -5,6 +5,7 @@
 - **Where does the round begin and end?** Taken as: at one filling point, which the tanker leaves full. The drive back to it counts in the distance.
 - **Does one street's demand say anything about another's?** Taken as no, since the dispatcher gives odds for each stop alone. If a hot day raises them all together, the real chances will differ from the printed ones.
 - **Is distance all that matters?** Taken as yes. The plan may let a street wait more often than refilling only when empty would, if that's shorter.
+- **May the file list a filling point with no distances at all?** Taken as no, unless it's also a stop, since a misspelled name would otherwise give a longer plan with no message. A dispatcher who keeps one list of points for every round has to put a `#` before those that a round has no distances for.
 
 ## Rules that must always hold
 1. Every street gets all the water that it asks for, even if that takes several trips.

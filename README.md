@@ -55,7 +55,7 @@ It exits with 1 for a mistake in the round, 2 for a wrong option or a file that 
 | `distance Depot <-> Bazaar Road: 1.5` | Kilometres either way, to 3 decimal places at most. |
 | `distance Depot -> Bazaar Road: 1.5` | The same, in one direction only. |
 
-Give the distance of each leg of the round, including the way home. Each stop also needs a filling point that it can go to and come back from, and each leg needs one that it can go by. Distances are used as given, so a filling point isn't considered where its distances are left out.
+Give the distance of each leg of the round, including the way home. Each stop also needs a filling point that it can go to and come back from, and each leg needs one that it can go by. Distances are used as given, so a filling point isn't considered where its distances are left out. But one that has no distance at all, and isn't a stop, is refused as a likely misspelling.
 
 An early refill fills the tank at whichever point makes that leg shortest. If a street wants more than the tank holds, the driver pours what there is, and makes as many trips as it takes to the point with the shortest round trip.
 

@@ -157,6 +157,21 @@ fn Draft.roads(self) -> Roads {
   roads
 }
 
+// A name that's only a filling point is refused too, since no drive could go by way of it.
+fn Draft.check_filling_points(self) {
+  var named = Set.of(@stops.map(stop => stop.place.key))
+  for distance in @distances {
+    named.add(distance.from.key)
+    named.add(distance.to.key)
+  }
+
+  if @filling_points.first_where(point => not named.has(point.key)) is some(point) {
+    fail Mistake {
+      message: "the filling point {point.name} isn't a stop, and no distance is given to or from it",
+    }
+  }
+}
+
 // Whether a round has this draft's stops in order, and takes all its distances from the roads.
 spec fn Draft.describes(self, round: Round, roads: Roads) -> Bool {
   start = @start else return false
@@ -178,6 +193,7 @@ fn Draft.round(self) -> Round {
   start = @start else fail Mistake { message: "there's no `start` line" }
   last = @stops.last() else fail Mistake { message: "there's no `stop` line" }
   roads = @roads()
+  @check_filling_points()
 
   stops = List.filled_by(@stops.size, at => {
     previous = if at == 0 { start } else { @stops[at - 1].place }

@@ -61,7 +61,12 @@ class Round:
                 found.append(f"no filling point has distances both from and to {b}")
             if not self.usable_points(a, b):
                 found.append(f"no filling point has distances both from {a} and to {b}")
-        return found
+        named = set(self.stops).union(*(pair for pair in self.km if pair[0] != pair[1]))
+        return found + [
+            f"the filling point {point} isn't a stop, and no distance is given to or from it"
+            for point in self.points
+            if point not in named
+        ]
 
     def pour(self, held, drums):
         """Serves a street a drum at a time, and returns what's left and the trips that it took."""
