@@ -42,8 +42,12 @@ test "numbers that are too large are refused" {
   expect refusal("99999999999999999 at 100%") == "`99999999999999999` is too many drums to count"
   expect refusal("1 at 1/99999999999999999999") == too_fine().message
   expect refusal("1 at 100.00000000000000%") == "accepted"
-  expect refusal("1 at 100.000000000000000%") == too_fine().message
+  expect refusal("1 at 100.000000000000000%") == "accepted"
   expect refusal("1 at 1/4000000007, 2 at 1/4000000009") == too_fine().message
+}
+
+test "a percentage that's padded with zeros is read" {
+  expect weights("1 at 25.000000000000000%, 2 at 75.000000000000000%") == [(1, 1), (2, 3)]
 }
 
 type Counts = List<u16> where it.any(count => count > 0)
