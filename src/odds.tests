@@ -1,3 +1,5 @@
+import big { Integer }
+
 fn weights(text: Str) -> List<(Int, Int)> {
   parse(text).demands.map(demand => (demand.drums, demand.weight))
 }
@@ -59,6 +61,39 @@ test "counts of past days keep their proportions" (counts: Counts) {
   for at, demand in odds.demands {
     expect demand.drums == at and demand.weight * days == Int(counts[at]) * odds.total
   }
+}
+
+type Denominator = Int where 1 <= it <= 1 << 56
+type Factor = Int where it >= 1
+
+test "a fraction is read by its value, whatever terms it's in" (
+  number: Size,
+  out_of: Denominator,
+  factor: Factor,
+) {
+  times = number % (out_of + 1)
+  common = times.gcd(out_of)
+  scale = Integer.from_int(factor)
+  bottom = scale.mul_int(out_of)
+  expect weights(
+    "0 at {scale.mul_int(times)}/{bottom}, 1 at {scale.mul_int(out_of - times)}/{bottom}"
+  ) == [(0, times / common), (1, (out_of - times) / common)]
+}
+
+type Halvings = Int where 1 <= it <= 56
+
+test "a percentage is read by its value, however many places it has" (
+  halvings: Halvings,
+  zeros: u8,
+) {
+  // 100% / 2^n is 100 * 5^n / 10^n percent, which ends within n decimal places.
+  places = halvings + Int(zeros)
+  digits = Integer.from_int(5).pow(halvings).mul_int(100).decimal() + "0".repeat(Int(zeros))
+  padded = digits.pad_start(places + 1, '0')
+  point = padded.size - places
+  out_of = 1 << halvings
+  expect weights("0 at {padded[..point]}.{padded[point..]}%, 1 at {out_of - 1}/{out_of}")
+    == [(0, 1), (1, out_of - 1)]
 }
 
 type Hundredths = Int where 1 <= it <= 2499
