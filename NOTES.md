@@ -28,5 +28,5 @@
 - A line ends at any of Unicode's line breaks: LF, CR LF, a lone CR, a vertical tab, a form feed, U+0085, U+2028 or U+2029.
 - Only the order of the stops and of the filling points matters in the file. It needs at least one stop.
 - A distance is refused if it's given twice, or names a place that's neither a stop nor a filling point. So is an amount that's given twice in one stop's odds.
-- A number of drums, or the common denominator of one stop's chances, is refused above 2^56, and a distance above 2^55 metres. So is a number above 2^56 in a chance as it's written, which allows a percentage 14 decimal places.
+- A number of drums, or the common denominator of one stop's chances, is refused above 2^56, and a distance above 2^55 metres. Each chance is put in lowest terms first, and a number in it may have up to 5,000 digits.
 - A distance has to be a whole number of metres, but may be written with more zeros or an exponent, as in `1.5000` or `1e1`.

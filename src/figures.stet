@@ -1,6 +1,6 @@
 // Writes distances and chances for people. Nothing is rounded before it gets here.
 import big { Integer }
-import ./fraction { Fraction }
+import ./fraction { Fraction, lowest_terms }
 
 pub type Style = rounded | exact
 
@@ -85,25 +85,4 @@ fn exact(fraction: Fraction) -> Text {
   } else {
     "{numerator}/{lowest.denominator.decimal()}"
   }
-}
-
-fn lowest_terms(fraction: Fraction) -> Fraction {
-  proved require fraction.is_valid()
-  claim result.is_valid() and result.is_zero() == fraction.is_zero()
-  claim result.is_at_most(fraction) and fraction.is_at_most(result)
-
-  common = fraction.numerator.magnitude.gcd(fraction.denominator.magnitude).to_integer()
-  Fraction {
-    numerator: divide(fraction.numerator, common),
-    denominator: divide(fraction.denominator, common),
-  }
-}
-
-// The library's `gcd` isn't proved, so this checks that the factor really is one.
-fn divide(number: Integer, factor: Integer) -> Integer {
-  claim result.value() * factor.value() == number.value()
-
-  division = number.div_rem_truncated(factor) else panic("a common factor is never 0")
-  if not division.remainder.is_zero() { panic("a common factor leaves no remainder") }
-  division.quotient
 }

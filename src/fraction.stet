@@ -22,3 +22,24 @@ pub spec fn Fraction.is_chance(self) -> Bool {
 pub spec fn Fraction.is_zero(self) -> Bool { @numerator.value() == 0 }
 
 pub spec fn Fraction.is_one(self) -> Bool { @numerator.value() == @denominator.value() }
+
+pub fn lowest_terms(fraction: Fraction) -> Fraction {
+  proved require fraction.is_valid()
+  claim result.is_valid() and result.is_zero() == fraction.is_zero()
+  claim result.is_at_most(fraction) and fraction.is_at_most(result)
+
+  common = fraction.numerator.magnitude.gcd(fraction.denominator.magnitude).to_integer()
+  Fraction {
+    numerator: divide(fraction.numerator, common),
+    denominator: divide(fraction.denominator, common),
+  }
+}
+
+// The library's `gcd` isn't proved, so this checks that the factor really is one.
+fn divide(number: Integer, factor: Integer) -> Integer {
+  claim result.value() * factor.value() == number.value()
+
+  division = number.div_rem_truncated(factor) else panic("a common factor is never 0")
+  if not division.remainder.is_zero() { panic("a common factor leaves no remainder") }
+  division.quotient
+}

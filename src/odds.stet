@@ -1,4 +1,6 @@
 // Reads a stop's demand odds, such as `2 at 25%, 3 at 1/2, 4 at 25%`.
+import big { Integer, Nat }
+import ./fraction { Fraction, lowest_terms }
 import ./mistake { Mistake }
 import ./round { Demand, Odds }
 import ./tank { Drums }
@@ -49,21 +51,24 @@ pub fn parse_drums(word: Str) -> Drums {
     fail Mistake { message: "`{word}` isn't a whole number of drums" }
   }
 
-  to_size(word) else fail Mistake { message: "`{word}` is too many drums to count" }
+  if word.parse_digits(10) is some(number) and Drums.of(number) is some(drums) { return drums }
+  fail Mistake { message: "`{word}` is too many drums to count" }
 }
 
 // Reads a percentage such as `12.5%`, or a fraction such as `1/8`.
 fn parse_chance(word: Str) -> Chance {
   (top, bottom) = fraction_digits(word)
     else fail Mistake { message: "`{word}` isn't a chance, such as 25%, 12.5% or 1/3" }
-  times = to_size(top) else fail too_fine()
-  out_of = to_size(bottom) else fail too_fine()
-  if out_of == 0 or times > out_of {
+  numerator = (Nat.parse_decimal(top) else fail too_fine()).to_integer()
+  denominator = (Nat.parse_decimal(bottom) else fail too_fine()).to_integer()
+  if denominator.is_zero() or numerator.compare(denominator) > 0 {
     fail Mistake { message: "`{word}` isn't between 0% and 100%" }
   }
 
-  common = times.gcd(out_of)
-  Chance { times: times / common, out_of: out_of / common }
+  // The limit is on the chance's value, so it comes after any padding has been divided out.
+  lowest = lowest_terms(Fraction { numerator, denominator })
+  out_of = to_size(lowest.denominator) else fail too_fine()
+  Chance { times: to_size(lowest.numerator) else panic("a chance is at most 1"), out_of }
 }
 
 // The digits of a chance's numerator and denominator, so `12.5%` gives 125 and 1000.
@@ -86,7 +91,7 @@ fn is_digits(word: Str) -> Bool {
   not word.is_empty() and word.bytes.all(byte => byte.is_digit())
 }
 
-fn to_size(digits: Str) -> Size? { Size.of(try digits.parse_digits(10)) }
+fn to_size(number: Integer) -> Size? { Size.of(try number.to_int()) }
 
 fn common_multiple(a: Size, b: Size) -> Size? {
   require a > 0, b > 0

@@ -27,7 +27,7 @@ test "a badly written chance is refused" {
 }
 
 test "a chance that's out of range is refused" {
-  word = each("100.1%", "3/2", "1/0", "0/0")
+  word = each("100.1%", "100.00000000000000000001%", "3/2", "1/0", "0/0")
   expect refusal("1 at {word}") == "`{word}` isn't between 0% and 100%"
 }
 
@@ -45,6 +45,9 @@ test "numbers that are too large are refused" {
   expect refusal("1 at 1/99999999999999999999") == too_fine().message
   expect refusal("1 at 100.00000000000000%") == "accepted"
   expect refusal("1 at 100.000000000000000%") == "accepted"
+  expect refusal("1 at 1/{(1 << 56) + 1}") == too_fine().message
+  expect refusal("1 at 100.{"0".repeat(4997)}%") == "accepted"
+  expect refusal("1 at 100.{"0".repeat(4998)}%") == too_fine().message
   expect refusal("1 at 1/4000000007, 2 at 1/4000000009") == too_fine().message
 }
 
