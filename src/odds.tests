@@ -48,6 +48,7 @@ test "numbers that are too large are refused" {
   expect refusal("1 at 1/{(1 << 56) + 1}") == too_fine().message
   expect refusal("1 at 100.{"0".repeat(4997)}%") == "accepted"
   expect refusal("1 at 100.{"0".repeat(4998)}%") == too_fine().message
+  expect refusal("1 at 1/{"9".repeat(5001)}") == too_fine().message
   expect refusal("1 at 1/4000000007, 2 at 1/4000000009") == too_fine().message
 }
 
