@@ -77,7 +77,8 @@ The proofs start after each line of the file is read, and stop before the card's
 
 Only tested:
 - That the two definitions are the right ones. Both are compared with a model that drives every possible day of small rounds, a drum at a time.
-- Reading each line, matching names, keeping the stops and filling points in the file's order, refusing mistakes in a line, and accepting every round that has none.
+- Reading each line, matching names, keeping the stops and filling points in the file's order, refusing mistakes in a line and misspelled names, and accepting every round that has none.
+- That the card and the figures under "With this card" come from the advised plan, and the other column from refilling only when empty.
 - The card's words, which figure goes in which row and column, and the fractions that `--exact` writes.
 - That the card settles a tie between refilling and going straight as NOTES.md says. Only the step that chooses for one stop is proved to.
 - The built program as a whole. test/cross_check.py follows the printed card on random rounds of up to 7 stops, 15 drums and 5 filling points, with distances left out, streets visited twice and stops that are filling points. It checks each line of the card, each figure, and that a round is refused just when it lacks a distance that it needs. On the smallest rounds, it also tries every possible plan.

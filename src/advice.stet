@@ -137,7 +137,7 @@ proof fn shorter_onward_is_shorter(
     <= expected_if(refills, round, at, longer, held)
 }
 
-// The promise in SPEC.md, about the two distances that are printed.
+// The promise in SPEC.md. That report.stet prints these two distances is only tested.
 pub proof fn advice_is_never_longer(round: Round) {
   claim expected_distance(round, advise(round))
     .is_at_most(expected_distance(round, refill_when_empty(round)))
