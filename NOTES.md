@@ -6,6 +6,8 @@
 - **Does one street's demand say anything about another's?** Taken as no, since the dispatcher gives odds for each stop alone. If a hot day raises them all together, the real chances will differ from the printed ones.
 - **Is distance all that matters?** Taken as yes. The plan may let a street wait more often than refilling only when empty would, if that's shorter.
 - **May the file list a filling point with no distances at all?** Taken as no, unless it's also a stop, since a misspelled name would otherwise give a longer plan with no message. A dispatcher who keeps one list of points for every round has to put a `#` before those that a round has no distances for.
+- **Is there a largest tank?** Taken as no. So a slip such as `capacity 100000000000` ends with "ran out of memory", and not with a message about that line. A limit from the owner would let it be refused.
+- **Does a street that's also a filling point ever wait?** Taken as yes, whenever it wants more than the tanker brought, though the trip is 0 km. The other reading would show 0% for it.
 
 ## Rules that must always hold
 1. Every street gets all the water that it asks for, even if that takes several trips.
@@ -23,7 +25,8 @@
 - The card covers every amount from empty to full, even one that the odds rule out.
 - A street that takes exactly what's left doesn't wait. One that waits for several trips counts as waiting once.
 - Distances are rounded to the metre and chances to 0.1%, with a half going up. A chance that would round to 0% or 100% without being so is shown as `<0.1%` or `>99.9%`.
-- Capitals and extra spaces don't matter in a name, and a name can't have `->` in it.
+- Capitals and extra spaces don't matter in a name, and a name can't have `->` in it. Invisible characters do matter, such as a zero-width space that was pasted in. A control character or a direction mark is printed as U+FFFD.
+- Only a whole line can be a comment. Elsewhere `#` is ordinary text, as in `stop #4, Block B: 1 at 100%`.
 - A street may be visited twice, or also be a filling point. A place is 0 km from itself.
 - A line ends at any of Unicode's line breaks: LF, CR LF, a lone CR, a vertical tab, a form feed, U+0085, U+2028 or U+2029.
 - Only the order of the stops and of the filling points matters in the file. It needs at least one stop.

@@ -41,7 +41,7 @@ Tells a water tanker driver when to refill early on a fixed round, where each st
     3. Bazaar Road                           39.2%                      54.2%
     4. Nochikuppam                           17.0%                      39.8%
 
-It exits with 1 for a mistake in the round, 2 for a wrong option or a file that can't be read, and 3 if the output was lost.
+It exits with 1 for a mistake in the round, 2 for a wrong option or a file that can't be read, 3 if the output was lost, and 102 if it's refused the memory that it needs.
 
 ## Describing a round
 [examples/mylapore.txt](examples/mylapore.txt) is a whole one. A line that begins with `#` is a comment.
@@ -59,7 +59,7 @@ Give the distance of each leg of the round, including the way home. Each stop al
 
 An early refill fills the tank at whichever point makes that leg shortest. If a street wants more than the tank holds, the driver pours what there is, and makes as many trips as it takes to the point with the shortest round trip.
 
-A round of 200 stops, with a tank of 500 drums and 50 possible demands at each stop, takes about 3 seconds. Time and memory grow with the capacity, so one in the millions takes minutes, and a far larger one runs out of memory.
+A round of 200 stops, with a tank of 500 drums and 50 possible demands at each stop, takes about 3 seconds. Time and memory grow with the capacity, at about 200 MB for a million drums on a short round, so a far larger one runs out of memory.
 
 ## What's proved, and what's only tested
 Proved, for every round that the program finishes:
