@@ -1,13 +1,7 @@
 # Notes
 
 ## Open questions about the spec
-- **What is "refilling only when empty"?** Taken as: a driver who finishes a street with exactly 0 drums refills on the way to the next, and otherwise refills only when a street runs the tank dry. The advised plan is no longer than any plan, so the promise also holds for a driver who goes on with an empty tank.
-- **Where does the round begin and end?** Taken as: at one filling point, which the tanker leaves full. The drive back to it counts in the distance.
-- **Does one street's demand say anything about another's?** Taken as no, since the dispatcher gives odds for each stop alone. If a hot day raises them all together, the real chances will differ from the printed ones.
-- **Is distance all that matters?** Taken as yes. The plan may let a street wait more often than refilling only when empty would, if that's shorter.
-- **May the file list a filling point with no distances at all?** Taken as no, unless it's also a stop, since a misspelled name would otherwise give a longer plan with no message. A dispatcher who keeps one list of points for every round has to put a `#` before those that a round has no distances for.
 - **Is there a largest tank?** Taken as no. So a slip such as `capacity 100000000000` ends with "ran out of memory", and not with a message about that line. A limit from the owner would let it be refused.
-- **Does a street that's also a filling point ever wait?** Taken as yes, whenever it wants more than the tanker brought, though the trip is 0 km. The other reading would show 0% for it.
 
 ## Rules that must always hold
 1. Every street gets all the water that it asks for, even if that takes several trips.
@@ -18,6 +12,12 @@
 6. A round with a mistake in it, such as a missing distance or odds that don't add up, is refused. Nothing is guessed.
 
 ## Other rules
+- "Refilling only when empty" refills on the way to the next street when exactly 0 drums are left, and otherwise only when a street wants more than the tank has.
+- The round begins with a full tank at the start, and ends there. The drive back counts in the distance.
+- One street's demand says nothing about another's.
+- The advice goes by distance alone. It may let a street wait more often than refilling only when empty would, if that's shorter.
+- A filling point that's no stop and has no distances is refused, even if it was listed on purpose.
+- A street that's also a filling point waits whenever it wants more than the tanker brought, since filling takes time.
 - If refilling and going straight are equally long, the card says to refill only if the tank isn't full and the next street may want more than is left.
 - If two filling points are equally good, the one that's listed first is used.
 - The card may send an empty tanker straight on, if an emergency trip from the next street is shorter than a refill on the way.
