@@ -58,6 +58,51 @@ test "exact figures for a round that's worked by hand, from standard input" with
   })
 }
 
+// Temple Street takes the whole tank on half of all days.
+const temple_round = """
+  capacity 6
+  start Depot
+  fill Lake
+  stop Temple Street: 2 at 50%, 6 at 50%
+  stop Market Lane: 3 at 75%, 5 at 25%
+  distance Depot <-> Temple Street: 2
+  distance Temple Street <-> Market Lane: 1
+  distance Market Lane <-> Depot: 3
+  distance Lake <-> Temple Street: 1
+  distance Lake <-> Market Lane: 1.5
+  """
+
+test "a driver who serves a street with his last drum isn't told to come back" with scenarios {
+  with_tool(() => {
+    expect run_command("-", input: temple_round) == CommandResult {
+      stdout: """
+        DRIVER'S CARD
+
+        Start at Depot with a full tank of 6 drums.
+        Go straight to Temple Street.
+
+        1. Temple Street
+           If you run dry before the street is served, refill at Lake and come back.
+           0 to 2 drums left:  REFILL at Lake, then go to Market Lane.
+           3 to 6 drums left:  Go straight to Market Lane.
+
+        2. Market Lane
+           If you run dry before the street is served, refill at Lake and come back.
+           When the street is served, return to Depot.
+
+        WHAT TO EXPECT                  With this card  Refilling only when empty
+
+        Expected distance                     7.125 km                   7.125 km
+
+        Chance of waiting for a refill
+        1. Temple Street                            0%                         0%
+        2. Market Lane                           12.5%                      12.5%
+
+        """,
+    }
+  })
+}
+
 test "a street that waits on one day in 10^30 isn't shown as 0%" with scenarios {
   // The second visit waits only if it and the first both want their larger amount.
   round = """
