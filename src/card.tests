@@ -48,3 +48,53 @@ test "a driver finds one instruction for each amount, and it's the plan's" (
     for held, refills in plan[at] { expect read_choices(parts[at + 1], held) == [refills] }
   }
 }
+
+// Whether a line's condition is true of a driver at a street that still wants some drums. Each
+// phrase has its everyday meaning, whatever the planner meant by it.
+fn applies(condition: Str, held: Int, wanted: Int) -> Bool {
+  if condition.starts_with("If you run dry") {
+    return held == 0 and (wanted > 0 or not condition.contains("before the street is served"))
+  }
+
+  if condition == "When the street is served" { return wanted == 0 }
+
+  expect condition.ends_with(" left")
+  numbers = condition.words().filter_map(word => word.to_int())
+  wanted == 0 and numbers[0] <= held <= numbers[numbers.size - 1]
+}
+
+// All that one stop's part of the card tells that driver to do.
+fn orders(part: Str, held: Int, wanted: Int) -> List<Text> {
+  part.lines()[1..].filter_map(line => {
+    (condition, order) = line.trim().cut(if line.contains(":") { ':' } else { ',' })
+    if applies(condition, held, wanted) { order?.trim() } else { none }
+  })
+}
+
+test "a driver who takes the card at its word has just the plan's order, at any moment" (
+  sketch: Sketch,
+  number: u32,
+) {
+  round = sketch.round()
+  if round.stops.is_empty() { return }  // A file with no stops is refused.
+
+  plan = numbered_plan(round, number)
+  parts = text(round, plan).split_text("\n\n").list()
+  for at, part in parts[2..] {
+    for held in 0..=round.capacity {
+      // He pours for as long as he can, and only then fetches more.
+      expect orders(part, held, wanted: 1)
+        == if held == 0 { ["refill at Depot and come back."] } else { [] }
+
+      onward = if at + 1 == round.stops.size {
+        "return to Depot."
+      } else if plan[at + 1][held] {
+        "REFILL at Depot, then go to Street."
+      } else {
+        "Go straight to Street."
+      }
+
+      expect orders(part, held, wanted: 0) == [onward]
+    }
+  }
+}
