@@ -8,7 +8,7 @@
 2. The tank never holds less than nothing, or more than its capacity.
 3. The advised plan is never longer, on average, than refilling only when empty, or than any other choice of when to refill.
 4. The expected distances and the chances of waiting are exact. They are rounded only to be printed, and a street that might wait is never shown as 0%.
-5. The card gives the driver exactly one instruction for each stop and amount left, and it's the advised plan's.
+5. The card gives the driver exactly one instruction for each stop and amount left, and it's the advised plan's. So a driver who does just what it says drives that plan, also when a street takes exactly what's left.
 6. A round with a mistake in it, such as a missing distance or odds that don't add up, is refused. Nothing is guessed.
 
 ## Other rules

@@ -14,21 +14,21 @@ Tells a water tanker driver when to refill early on a fixed round, where each st
     Go straight to Luz Church Road.
 
     1. Luz Church Road
-       If you run dry here, refill at Depot and come back.
+       If you run dry before the street is served, refill at Depot and come back.
        0 to 12 drums left:  Go straight to Kutchery Road.
 
     2. Kutchery Road
-       If you run dry here, refill at Canal Bank and come back.
+       If you run dry before the street is served, refill at Canal Bank and come back.
        0 to 1 drums left:   REFILL at Canal Bank, then go to Bazaar Road.
        2 to 12 drums left:  Go straight to Bazaar Road.
 
     3. Bazaar Road
-       If you run dry here, refill at Canal Bank and come back.
+       If you run dry before the street is served, refill at Canal Bank and come back.
        0 to 3 drums left:   REFILL at Canal Bank, then go to Nochikuppam.
        4 to 12 drums left:  Go straight to Nochikuppam.
 
     4. Nochikuppam
-       If you run dry here, refill at Canal Bank and come back.
+       If you run dry before the street is served, refill at Canal Bank and come back.
        When the street is served, return to Depot.
 
     WHAT TO EXPECT                  With this card  Refilling only when empty
@@ -79,6 +79,7 @@ Only tested:
 - That the two definitions are the right ones. Both are compared with a model that drives every possible day of small rounds, a drum at a time.
 - Reading each line, matching names, keeping the stops and filling points in the file's order, refusing mistakes in a line and misspelled names, and accepting every round that has none.
 - That the card and the figures under "With this card" come from the advised plan, and the other column from refilling only when empty.
+- That a driver who takes the card at its word has one instruction at a time, and it's the plan's, also when a street takes exactly what's left.
 - The card's words, which figure goes in which row and column, and the fractions that `--exact` writes.
 - That the card settles a tie between refilling and going straight as NOTES.md says. Only the step that chooses for one stop is proved to.
 - The built program as a whole. test/cross_check.py follows the printed card on random rounds of up to 7 stops, 15 drums and 5 filling points, with distances left out, streets visited twice and stops that are filling points. It checks each line of the card, each figure, and that a round is refused just when it lacks a distance that it needs. On the smallest rounds, it also tries every possible plan.

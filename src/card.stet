@@ -46,7 +46,8 @@ pub fn text(round: Round, plan: Plan) -> Text {
 
   for at, stop in round.stops {
     card.add("\n{at + 1}. {stop.name}\n")
-    card.add("   If you run dry here, refill at {stop.emergency.point} and come back.\n")
+    point = stop.emergency.point
+    card.add("   If you run dry before the street is served, refill at {point} and come back.\n")
     if round.stops.get(at + 1) is some(next) {
       rows: List<List<Text>> = bands(plan[at + 1])
         .map(band => { ["{amounts(band)} left:", instruction(band.refills, next)] })

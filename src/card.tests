@@ -13,13 +13,13 @@ test "the card names the right street and filling point for each step" {
     Go straight to Luz.
 
     1. Luz
-       If you run dry here, refill at Well and come back.
+       If you run dry before the street is served, refill at Well and come back.
        0 drums left:       REFILL at Lake, then go to Adyar.
        1 drum left:        Go straight to Adyar.
        2 to 3 drums left:  REFILL at Lake, then go to Adyar.
 
     2. Adyar
-       If you run dry here, refill at Depot and come back.
+       If you run dry before the street is served, refill at Depot and come back.
        When the street is served, return to Depot.
 
     """

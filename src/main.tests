@@ -37,12 +37,12 @@ test "exact figures for a round that's worked by hand, from standard input" with
         Go straight to A.
 
         1. A
-           If you run dry here, refill at Depot and come back.
+           If you run dry before the street is served, refill at Depot and come back.
            0 to 1 drums left:  REFILL at Depot, then go to B.
            2 drums left:       Go straight to B.
 
         2. B
-           If you run dry here, refill at Depot and come back.
+           If you run dry before the street is served, refill at Depot and come back.
            When the street is served, return to Depot.
 
         WHAT TO EXPECT                  With this card  Refilling only when empty
@@ -97,6 +97,39 @@ test "a driver who serves a street with his last drum isn't told to come back" w
         Chance of waiting for a refill
         1. Temple Street                            0%                         0%
         2. Market Lane                           12.5%                      12.5%
+
+        """,
+    }
+  })
+}
+
+test "a street that's a filling point waits if it wants more than was brought" with scenarios {
+  round = """
+    capacity 4
+    start Depot
+    fill Lake Road
+    stop Lake Road: 4 at 70%, 5 at 30%
+    distance Depot <-> Lake Road: 2
+    """
+
+  with_tool(() => {
+    expect run_command("-", input: round) == CommandResult {
+      stdout: """
+        DRIVER'S CARD
+
+        Start at Depot with a full tank of 4 drums.
+        Go straight to Lake Road.
+
+        1. Lake Road
+           If you run dry before the street is served, refill at Lake Road and come back.
+           When the street is served, return to Depot.
+
+        WHAT TO EXPECT                  With this card  Refilling only when empty
+
+        Expected distance                     4.000 km                   4.000 km
+
+        Chance of waiting for a refill
+        1. Lake Road                             30.0%                      30.0%
 
         """,
     }

@@ -168,8 +168,8 @@ def read_card(output, case):
     for at, part in enumerate(parts):
         title, dry, *lines = (line.strip() for line in part.splitlines())
         assert title == f"{at + 1}. {case.stops[at]}"
-        point = re.fullmatch(r"If you run dry here, refill at (.+) and come back\.", dry)[1]
-        emergency.append(point)
+        wording = r"If you run dry before the street is served, refill at (.+) and come back\."
+        emergency.append(re.fullmatch(wording, dry)[1])
         if at + 1 == len(parts):
             assert lines == ["When the street is served, return to Depot."]
             break

@@ -19,5 +19,5 @@ start=$(date +%s)
 "$PROGRAM" round > out
 echo "200 stops took $(( $(date +%s) - start )) s"
 
-[ "$(grep -c 'If you run dry here' out)" = 200 ]
+[ "$(grep -c 'If you run dry before the street is served' out)" = 200 ]
 awk '/^Expected distance/ { shorter = $3 < $5 } END { exit !shorter }' out
