@@ -168,6 +168,17 @@ test "a mistake in the round exits with 1, and prints no card" with scenarios {
   })
 }
 
+test "a slip in the capacity is refused by its line, with the limit" with scenarios {
+  capacity = each("100001", "120000000000", "9".repeat(30), "9".repeat(10_000))
+  round = "# A slip of the finger\n" + temple_round.replace("capacity 6", "capacity {capacity}")
+  with_tool(() => {
+    expect run_command("-", input: round) == CommandResult {
+      exit_code: 1,
+      stderr: "refill: -: line 2: the tank can hold at most 100000 drums\n",
+    }
+  })
+}
+
 test "a missing file or a wrong command line exits with 2" with scenarios {
   with_tool(() => {
     expect run_command("none")
