@@ -122,6 +122,39 @@ test "a wrong line is refused by its number" {
   expect refusal("capacity") == (1, "expected `capacity DRUMS`")
 }
 
+type Digit = Int where 0 <= it <= 9
+type NearLimit = Int where 0 <= it <= 200_000
+
+// Checks the sample with its capacity written as these digits. They're compared as text, since
+// they needn't fit in an Int.
+fn check_capacity(digits: Str) {
+  text = sample.replace("capacity 4", "capacity {digits}")
+  significant = digits[digits.skip(0, "0")..]
+  if significant.is_empty() {
+    expect refusal(text) == (2, "the tank has to hold at least 1 drum")
+  } else if significant.size <= 5 or significant == "100000" {
+    expect "{parse(text).capacity}" == significant
+  } else {
+    expect refusal(text) == (2, "the tank can hold at most 100000 drums")
+  }
+}
+
+test "a capacity is read as 1 to 100000 drums, or else refused by its line" (
+  number: NearLimit,
+  more: List<Digit>,
+) {
+  padding = each("", "0".repeat(30))
+  check_capacity("{padding}{number}")
+  check_capacity("{padding}{number}" + more.map(digit => "{digit}").join(""))
+}
+
+test "capacities at the limits, and where a count would overflow" {
+  for digits in ["0", "1", "99999", "100000", "100001"] { check_capacity(digits) }
+  for digits in ["72057594037927937", "9223372036854775808", "18446744073709551617"] {
+    check_capacity(digits)
+  }
+}
+
 test "a wrong distance is refused by its line number" {
   expect refusal_of_line("distance Lake to Depot: 1") == "expected `distance NAME <-> NAME: KM`"
   expect refusal_of_line("distance Lake <-> Depot 1") == "expected `distance NAME <-> NAME: KM`"
