@@ -1,7 +1,7 @@
 # Notes
 
 ## Open questions about the spec
-- **Is there a largest tank?** Taken as no. So a slip such as `capacity 100000000000` ends with "ran out of memory", and not with a message about that line. A limit from the owner would let it be refused.
+None.
 
 ## Rules that must always hold
 1. Every street gets all the water that it asks for, even if that takes several trips.
@@ -10,6 +10,7 @@
 4. The expected distances and the chances of waiting are exact. They are rounded only to be printed, and a street that might wait is never shown as 0%.
 5. The card gives the driver exactly one instruction for each stop and amount left, and it's the advised plan's. So a driver who does just what it says drives that plan, also when a street takes exactly what's left.
 6. A round with a mistake in it, such as a missing distance or odds that don't add up, is refused. Nothing is guessed.
+7. A capacity is either from 1 to 100000 drums, or refused with its line before any planning begins.
 
 ## Other rules
 - "Refilling only when empty" refills on the way to the next street when exactly 0 drums are left, and otherwise only when a street wants more than the tank has.
@@ -31,5 +32,5 @@
 - A line ends at any of Unicode's line breaks: LF, CR LF, a lone CR, a vertical tab, a form feed, U+0085, U+2028 or U+2029.
 - Only the order of the stops and of the filling points matters in the file. It needs at least one stop.
 - A distance is refused if it's given twice, or names a place that's neither a stop nor a filling point. So is an amount that's given twice in one stop's odds.
-- A number of drums, or the common denominator of one stop's chances, is refused above 2^56, and a distance above 2^55 metres. Each chance is put in lowest terms first, and a number in it may have up to 5,000 digits.
+- A street's demand in drums, or the common denominator of one stop's chances, is refused above 2^56, and a distance above 2^55 metres. Each chance is put in lowest terms first, and a number in it may have up to 5,000 digits.
 - A distance has to be a whole number of metres, but may be written with more zeros or an exponent, as in `1.5000` or `1e1`.

@@ -48,7 +48,7 @@ It exits with 1 for a mistake in the round, 2 for a wrong option or a file that 
 
 | Line | Meaning |
 |-|-|
-| `capacity 12` | The tank holds 12 drums. |
+| `capacity 12` | The tank holds 12 drums. It may hold from 1 to 100000, though a street may want more. |
 | `start Depot` | The filling point where the tanker sets out full, and where the round ends. |
 | `fill Canal Bank` | Another filling point. There may be any number. |
 | `stop Bazaar Road: 3 at 25%, 5 at 1/2, 6 at 25%` | The next stop, with the drums that it may want and their chances, which add up to exactly 100%. |
@@ -59,10 +59,11 @@ Give the distance of each leg of the round, including the way home. Each stop al
 
 An early refill fills the tank at whichever point makes that leg shortest. If a street wants more than the tank holds, the driver pours what there is, and makes as many trips as it takes to the point with the shortest round trip.
 
-A round of 200 stops, with a tank of 500 drums and 50 possible demands at each stop, takes about 3 seconds. Time and memory grow with the capacity, at about 200 MB for a million drums on a short round, so a far larger one runs out of memory.
+A round of 200 stops, with a tank of 500 drums and 50 possible demands at each stop, takes about 3 seconds. Time and memory grow with the capacity. With the largest tank, 20 such stops take about 10 seconds and 35 MB.
 
 ## What's proved, and what's only tested
 Proved, for every round that the program finishes:
+- The tank that's planned for holds from 1 to 100000 drums (src/tank.stet). That each such capacity is read as written, and any other is refused by its line, is only tested.
 - The tanker reaches each street with between nothing and a full tank. Serving the street gives it exactly its demand, in no more trips than it needs, and leaves the tank in that range (src/tank.stet).
 - Once the file's lines are read, the round has their stops in order, and uses only the distances that they give, in the directions that they give them (src/round_file.stet).
 - The filling point for a leg or an emergency trip is the shortest of those whose distances are given, and the first listed on a tie (src/roads.stet).

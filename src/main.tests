@@ -179,6 +179,77 @@ test "a slip in the capacity is refused by its line, with the limit" with scenar
   })
 }
 
+test "the largest tank is planned for" with scenarios {
+  round = temple_round
+    .replace("capacity 6", "capacity 100000")
+    .replace("2 at 50%, 6 at 50%", "40000 at 50%, 100000 at 50%")
+    .replace("3 at 75%, 5 at 25%", "60000 at 100%")
+
+  with_tool(() => {
+    expect run_command("-", input: round) == CommandResult {
+      stdout: """
+        DRIVER'S CARD
+
+        Start at Depot with a full tank of 100000 drums.
+        Go straight to Temple Street.
+
+        1. Temple Street
+           If you run dry before the street is served, refill at Lake and come back.
+           0 to 59999 drums left:       REFILL at Lake, then go to Market Lane.
+           60000 to 100000 drums left:  Go straight to Market Lane.
+
+        2. Market Lane
+           If you run dry before the street is served, refill at Lake and come back.
+           When the street is served, return to Depot.
+
+        WHAT TO EXPECT                  With this card  Refilling only when empty
+
+        Expected distance                     6.750 km                   6.750 km
+
+        Chance of waiting for a refill
+        1. Temple Street                            0%                         0%
+        2. Market Lane                              0%                         0%
+
+        """,
+    }
+  })
+}
+
+test "a street may want more than the largest tank holds" with scenarios {
+  round = temple_round
+    .replace("2 at 50%, 6 at 50%", "6 at 2/3, 600001 at 1/3")
+    .replace("3 at 75%, 5 at 25%", "5 at 100%")
+
+  with_tool(() => {
+    expect run_command("--exact -", input: round) == CommandResult {
+      stdout: """
+        DRIVER'S CARD
+
+        Start at Depot with a full tank of 6 drums.
+        Go straight to Temple Street.
+
+        1. Temple Street
+           If you run dry before the street is served, refill at Lake and come back.
+           0 to 4 drums left:  REFILL at Lake, then go to Market Lane.
+           5 to 6 drums left:  Go straight to Market Lane.
+
+        2. Market Lane
+           If you run dry before the street is served, refill at Lake and come back.
+           When the street is served, return to Depot.
+
+        WHAT TO EXPECT                  With this card  Refilling only when empty
+
+        Expected distance                  200021/3 km                200021/3 km
+
+        Chance of waiting for a refill
+        1. Temple Street                           1/3                        1/3
+        2. Market Lane                               0                          0
+
+        """,
+    }
+  })
+}
+
 test "a missing file or a wrong command line exits with 2" with scenarios {
   with_tool(() => {
     expect run_command("none")

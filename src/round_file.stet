@@ -5,7 +5,7 @@ import ./mistake { Mistake }
 import ./odds
 import ./roads { Place, RoadLength, Roads }
 import ./round { Odds, Round, Stop }
-import ./tank { Capacity }
+import ./tank { Capacity, max_capacity }
 
 type Kilometres = Decimal(3)
 
@@ -87,6 +87,10 @@ fn Draft.add_line(edit self, number: Int, line: Str) {
 
 fn parse_capacity(text: Str) -> Capacity {
   if text.words().count() != 1 { fail expected("capacity DRUMS") }
+  if text.parse_size_clamped() is some(drums) and drums > max_capacity {
+    fail Mistake { message: "the tank can hold at most {max_capacity} drums" }
+  }
+
   Capacity.of(odds.parse_drums(text))
     else fail Mistake { message: "the tank has to hold at least 1 drum" }
 }

@@ -1,7 +1,10 @@
 // What happens to the tank at one street. Amounts are in whole drums.
 
+// The owner's limit. It's on the tank alone, so a street may want more.
+pub const max_capacity = 100_000
+
 pub type Drums = Size
-pub type Capacity = Size where it >= 1
+pub type Capacity = Size where 1 <= it <= max_capacity
 
 pub data Delivery {
   trips: Size,  // emergency trips to a filling point and back, while the street waits

@@ -11,7 +11,7 @@ test "a demand above the capacity takes several trips" {
 test "the largest amounts don't overflow" {
   most = 1 << 56
   expect serve(1, 0, most) == Delivery { trips: most, left: 0 }
-  expect serve(most - 1, 0, most) == Delivery { trips: 2, left: most - 2 }
+  expect serve(100_000, 0, most) == Delivery { trips: 720_575_940_380, left: 72_064 }
 }
 
 test "serving agrees with pouring one drum at a time" {
