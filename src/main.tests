@@ -260,10 +260,13 @@ test "a missing file or a wrong command line exits with 2" with scenarios {
   })
 }
 
-test "lost output exits with 3" with scenarios {
+test "lost output exits with 3, on any command line that prints" with scenarios {
+  words = ["", "round", "bad", "none", "--exact", "--help", "-h", "--version"]
+  command = "{each(words)} {each(words)}".trim()
   with_tool(() => {
-    process = start_command("round")
+    usual = run_command(command)
+    process = start_command(command)
     process.close_output()
-    expect process.wait_for_exit(1m) == 3
+    expect process.wait_for_exit(1m) == if usual.stdout.is_empty() { usual.exit_code } else { 3 }
   })
 }

@@ -15,4 +15,10 @@ check() {
   grep -q '^refill: the output is incomplete: ' errors
 }
 
+printf 'capacity 1\nstart Depot\nstop Depot: 1 at 100%%\n' > round
+
 check --help
+check -h
+check round --help
+check round
+check --exact - < round
