@@ -25,7 +25,11 @@ data Options {
 Options is cli.Cli { file as "FILE" }
 
 fn main() -> u8 {
-  options = cli.read<Options>("refill") catch e { return cli.report(e) }
+  options = cli.read<Options>("refill", prints_help: false) catch e {
+    if e.reason is not :help { return cli.report(e) }
+    return print(e.help.map(line => "{line}\n").join(""))
+  }
+
   bytes = io.reader_or_stdin(options.file.path()).read_all() catch e {
     return io.report(2, "refill: {options.file}: {e.reason}")
   }
@@ -33,7 +37,11 @@ fn main() -> u8 {
   text = bytes.utf8() else return io.report(1, "refill: {options.file}: this isn't UTF-8 text")
   round = round_file.parse(text) catch e { return io.report(1, describe(options.file, e)) }
 
-  output = report.text(round, if options.exact { :exact } else { :rounded })
+  print(report.text(round, if options.exact { :exact } else { :rounded }))
+}
+
+// Returns the exit code. All standard output goes through here, so that losing any gives 3.
+fn print(output: Str) -> u8 {
   io.write_stdout(output) catch e { return io.report(3, "refill: the output is incomplete: {e}") }
 
   0
