@@ -1,23 +1,33 @@
 #!/bin/sh
-# Runs the built program on a round far larger than a tanker's: 200 stops, a tank of 500 drums, 20
-# filling points, and 50 possible demands at each stop.
+# Runs the built program on rounds far larger than a tanker's, with 20 filling points and 50
+# possible demands at each stop.
 set -eu
 
-awk -v stops=200 -v capacity=500 'BEGIN {
-  print "capacity", capacity
-  print "start Point 0"
-  for (p = 1; p < 20; p++) print "fill Point", p
-  for (s = 0; s < stops; s++) {
-    printf "stop Street %d: ", s
-    for (d = 1; d <= 50; d++) printf "%d at %d/1275%s", d * (1 + s % 13), d, (d < 50 ? ", " : "\n")
-    if (s > 0) printf "distance Street %d -> Street %d: 0.%d\n", s - 1, s, 100 + s * 37 % 900
-    for (p = 0; p < 20; p++) printf "distance Street %d <-> Point %d: %d.5\n", s, p, 1 + (s + p * p) % 29
-  }
-}' > round
+# Takes the number of stops and the capacity, and leaves the card in `out`.
+plan() {
+  awk -v stops="$1" -v capacity="$2" 'BEGIN {
+    print "capacity", capacity
+    print "start Point 0"
+    for (p = 1; p < 20; p++) print "fill Point", p
+    for (s = 0; s < stops; s++) {
+      printf "stop Street %d: ", s
+      for (d = 1; d <= 50; d++) printf "%d at %d/1275%s", d * (1 + s % 13), d, (d < 50 ? ", " : "\n")
+      if (s > 0) printf "distance Street %d -> Street %d: 0.%d\n", s - 1, s, 100 + s * 37 % 900
+      for (p = 0; p < 20; p++) printf "distance Street %d <-> Point %d: %d.5\n", s, p, 1 + (s + p * p) % 29
+    }
+  }' > round
 
-start=$(date +%s)
-"$PROGRAM" round > out
-echo "200 stops took $(( $(date +%s) - start )) s"
+  start=$(date +%s)
+  "$PROGRAM" round > out
+  echo "$1 stops and $2 drums took $(( $(date +%s) - start )) s"
 
-[ "$(grep -c 'If you run dry before the street is served' out)" = 200 ]
+  [ "$(grep -c 'If you run dry before the street is served' out)" = "$1" ]
+}
+
+plan 200 500
 awk '/^Expected distance/ { shorter = $3 < $5 } END { exit !shorter }' out
+
+# The largest tank covers all that these streets may want, so neither plan refills.
+plan 6 100000
+awk '/^Expected distance/ { same = $3 == $5 } END { exit !same }' out
+[ "$(grep -c ' 0%  *0%$' out)" = 6 ]
