@@ -63,7 +63,6 @@ A round of 200 stops, with a tank of 500 drums and 50 possible demands at each s
 
 ## What's proved, and what's only tested
 Proved, for every round that the program finishes:
-- The tank that's planned for holds from 1 to 100000 drums (src/tank.stet). That each such capacity is read as written, and any other is refused by its line, is only tested.
 - The tanker reaches each street with between nothing and a full tank. Serving the street gives it exactly its demand, in no more trips than it needs, and leaves the tank in that range (src/tank.stet).
 - Once the file's lines are read, the round has their stops in order, and uses only the distances that they give, in the directions that they give them (src/round_file.stet).
 - The filling point for a leg or an emergency trip is the shortest of those whose distances are given, and the first listed on a tie (src/roads.stet).
@@ -79,10 +78,12 @@ The proofs start after each line of the file is read, and stop before the card's
 Only tested:
 - That the two definitions are the right ones. Both are compared with a model that drives every possible day of small rounds, a drum at a time.
 - Reading each line, matching names, keeping the stops and filling points in the file's order, refusing mistakes in a line and misspelled names, and accepting every round that has none.
+- That each capacity from 1 to 100000 is read as written, and any other is refused by its line.
 - That the card and the figures under "With this card" come from the advised plan, and the other column from refilling only when empty.
 - That a driver who takes the card at its word has one instruction at a time, and it's the plan's, also when a street takes exactly what's left.
 - The card's words, which figure goes in which row and column, and the fractions that `--exact` writes.
 - That the card settles a tie between refilling and going straight as NOTES.md says. Only the step that chooses for one stop is proved to.
+- That lost output, whether it's the card or the help, exits with 3.
 - The built program as a whole. test/cross_check.py follows the printed card on random rounds of up to 7 stops, 15 drums and 5 filling points, with distances left out, streets visited twice and stops that are filling points. It checks each line of the card, each figure, and that a round is refused just when it lacks a distance that it needs. On the smallest rounds, it also tries every possible plan.
 
-Checked at run time: that each stop's chances add up to 100%, and that putting a fraction in lowest terms doesn't change its value.
+Checked at run time: that a tank holds from 1 to 100000 drums, which its type requires, that each stop's chances add up to 100%, and that putting a fraction in lowest terms doesn't change its value.

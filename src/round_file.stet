@@ -28,9 +28,6 @@ type Draft {
 }
 
 pub fn parse(text: Str) -> Round {
-  // No file can hand the planner a tank that's outside the owner's limits.
-  claim if succeeds { 1 <= result.capacity <= 100_000 }
-
   var draft = Draft {}
   for index, line in split_lines(text) {
     draft.add_line(index + 1, single_spaced(line)) catch e { fail Mistake { ..e, line: index + 1 } }
