@@ -2,7 +2,7 @@
 // shares no logic with the planner.
 import big { Integer }
 import ./fraction { Fraction }
-import ./round { Demand, Odds, Plan, Refill, Round, Stop }
+import ./round { Chance, Demand, Odds, Plan, Refill, Request, Round, Stop }
 
 type Length = Int where 0 <= it <= 9
 type Amount = Int where 0 <= it <= 9
@@ -21,7 +21,11 @@ pub data StopSketch {
 type StopSketches = List<StopSketch> where it.size <= 4
 pub data Sketch { capacity: SmallCapacity, stops: StopSketches, home: Length }
 
-pub fn Sketch.round(self) -> Round {
+type Sixths = Int where 0 <= it <= 6
+pub data RequestSketch { covers: [Bool; 4], limit: Sixths }
+pub type RequestSketches = List<RequestSketch> where it.size <= 4
+
+pub fn Sketch.round(self, requests: [RequestSketch] = []) -> Round {
   stops = @stops.map(
     stop => stop_with(
       [stop.demands[0], stop.demands[1], (stop.one_more_demand, 1)],
@@ -31,7 +35,17 @@ pub fn Sketch.round(self) -> Round {
     )
   )
 
-  round_with(@capacity, stops, @home)
+  positions = List.filled_by(stops.size, at => at)
+  Round {
+    ..round_with(@capacity, stops, @home),
+    requests: requests.map(request => {
+      request_for(positions.filter(at => request.covers[at]), request.limit, 6)
+    }),
+  }
+}
+
+pub fn request_for(stops: [Int], times: Int, out_of: Int) -> Request {
+  Request { street: "Street", stops: Set.of(stops), limit: Chance { times, out_of } }
 }
 
 // Each demand is a number of drums and its weight.
@@ -92,6 +106,20 @@ pub fn every_day(round: Round, plan: Plan) -> List<Day> {
 
   for edit day in days { day.metres += round.home }
   days
+}
+
+// The chance that a stop wants more than an amount.
+pub fn risk(stop: Stop, amount: Int) -> Fraction {
+  met = stop.odds.demands.filter(demand => demand.drums <= amount)
+  ratio(stop.odds.total - met.sum(demand => demand.weight), stop.odds.total)
+}
+
+pub fn may_go_straight(round: Round, requests: [Request], at: Int, held: Int) -> Bool {
+  straight = risk(round.stops[at], held)
+  requests.filter(request => request.stops.has(at)).all(request => {
+    compare(straight, ratio(request.limit.times, request.limit.out_of)) <= 0
+      or compare(straight, risk(round.stops[at], round.capacity)) <= 0
+  })
 }
 
 pub fn average(days: [Day], measure: fn(Day) -> Int) -> Fraction {

@@ -2,11 +2,8 @@
 import big { Integer, Nat }
 import ./fraction { Fraction, lowest_terms }
 import ./mistake { Mistake }
-import ./round { Demand, Odds }
+import ./round { Chance, Demand, Odds }
 import ./tank { Drums }
-
-// A chance from 0 to 1, in lowest terms.
-data Chance { times: Size, out_of: Size } where times <= out_of and out_of > 0
 
 pub fn parse(text: Str) -> Odds {
   var chances = Map<Drums, Chance>()
@@ -55,7 +52,7 @@ pub fn parse_drums(word: Str) -> Drums {
   fail Mistake { message: "`{word}` is too many drums to count" }
 }
 
-// Reads a percentage such as `12.5%`, or a fraction such as `1/8`.
+// Reads a percentage such as `12.5%`, or a fraction such as `1/8`, in lowest terms.
 fn parse_chance(word: Str) -> Chance {
   (top, bottom) = fraction_digits(word)
     else fail Mistake { message: "`{word}` isn't a chance, such as 25%, 12.5% or 1/3" }

@@ -9,6 +9,9 @@ pub data Demand { drums: Drums, weight: Size }
 pub data Odds { demands: List<Demand>, total: Size }
   where total > 0 and total == demands.sum(demand => demand.weight)
 
+// A chance from 0 to 1.
+pub data Chance { times: Size, out_of: Size } where times <= out_of and out_of > 0
+
 // A drive that goes by way of a filling point.
 pub data Refill { point: Text, length: Metres }
 
@@ -20,11 +23,19 @@ pub data Stop {
   emergency: Refill,  // from this stop, to a filling point and back
 }
 
+// The dispatcher's request to limit the risk of waiting at some stops.
+pub data Request {
+  street: Text?,    // as on its first `stop` line, or none for every street
+  stops: Set<Int>,  // the positions in the round of the stops that it covers
+  limit: Chance,
+}
+
 pub data Round {
   capacity: Capacity,
   start: Text,  // the filling point where the tanker sets out full, and where it ends
   stops: List<Stop>,
   home: Metres,  // from the last stop back to the start
+  requests: List<Request> = [],
 }
 
 // `plan[at][held]` says whether a driver with `held` drums refills on the way to stop `at`.

@@ -55,7 +55,7 @@ spec fn waits_later(capacity: Capacity, stop: Stop, choices: [Bool], onward: [In
 }
 
 // The weight of the demands that `held` drums can't cover.
-spec fn uncovered(demands: [Demand], held: Int) -> Int {
+pub spec fn uncovered(demands: [Demand], held: Int) -> Int {
   demands.sum(demand => if demand.drums > held { demand.weight } else { 0 })
 }
 
