@@ -1,21 +1,22 @@
 // Chooses when to refill early, working backward from the last stop.
 import ./distance { Outlook, expected_distance, expected_from, expected_if, scale }
-import ./round { Plan, Round, Stop, fits, refill_when_empty }
+import ./protection { keeps_all, must_refill }
+import ./round { Plan, Request, Round, Stop, fits, refill_when_empty }
 import ./tank { Capacity, Drums }
 
-// Returns the plan with the shortest expected distance.
-pub fn advise(round: Round) -> Plan {
-  claim fits(result, round)
+// Returns the plan with the shortest expected distance, among those that keep the requests.
+pub fn advise(round: Round, requests: [Request]) -> Plan {
+  claim keeps_all(result, round, requests)
 
-  // No other plan is shorter.
+  // No other plan that keeps them is shorter.
   claim every other: Plan {
-    if fits(other, round) {
+    if keeps_all(other, round, requests) {
       none_longer(expected_from(round, result, 0), expected_from(round, other, 0))
     }
   } by {
-    if fits(other, round) {
-      best_choices_reach_least(round, result, 0)
-      no_plan_beats_least(round, other, 0)
+    if keeps_all(other, round, requests) {
+      best_choices_reach_least(round, requests, result, 0)
+      no_plan_beats_least(round, requests, other, 0)
     }
   }
 
@@ -23,11 +24,11 @@ pub fn advise(round: Round) -> Plan {
   var outlook = distance.at_end(round)
   for at, stop in reverse round.stops {
     invariant outlook.scale.value() == scale(round, at)
-    invariant outlook.values() == least_from(round, at)
-    invariant every later in at..plan.size { are_best(plan[later], round, later) }
+    invariant outlook.values() == least_from(round, requests, at)
+    invariant every later in at..plan.size { are_best(plan[later], round, requests, later) }
 
     arrival = distance.on_arrival(round.capacity, stop, outlook)
-    plan[at] = choose(round.capacity, stop, arrival)
+    plan[at] = choose(round.capacity, stop, protection.forced_refills(round, requests, at), arrival)
     outlook = distance.on_setting_out(round.capacity, stop, plan[at], arrival)
   }
 
@@ -35,19 +36,26 @@ pub fn advise(round: Round) -> Plan {
 }
 
 // Says, for each amount in the tank, whether to refill on the way to this stop.
-fn choose(capacity: Capacity, stop: Stop, arrival: Outlook) -> List<Bool> {
-  require arrival.by_held.size == capacity + 1
+fn choose(capacity: Capacity, stop: Stop, forced: [Bool], arrival: Outlook) -> List<Bool> {
+  require forced.size == arrival.by_held.size == capacity + 1
   claim result.size == capacity + 1
   claim every held, refills in result {
     refilling = arrival.value_with_drive(stop.early.length, capacity)
     straight = arrival.value_with_drive(stop.direct, held)
-    if refills { refilling <= straight } else { straight <= refilling }
+    if forced[held] {
+      refills
+    } else if refills {
+      refilling <= straight
+    } else {
+      straight <= refilling
+    }
   }
 
-  // On a tie, the driver refills just if there's room, and the next street may want more.
+  // On a tie, a driver who may choose refills just if there's room, and the street may want more.
   claim every held, refills in result {
-    if arrival.value_with_drive(stop.early.length, capacity)
-        == arrival.value_with_drive(stop.direct, held) {
+    if not forced[held]
+        and arrival.value_with_drive(stop.early.length, capacity)
+          == arrival.value_with_drive(stop.direct, held) {
       refills
         == (held < capacity
           and any demand in stop.odds.demands { demand.weight > 0 and demand.drums > held })
@@ -60,7 +68,9 @@ fn choose(capacity: Capacity, stop: Stop, arrival: Outlook) -> List<Bool> {
     invariant choices.size == held
 
     order = refilling.compare(arrival.with_drive(stop.direct, held))
-    choices.push(order < 0 or (order == 0 and refill_could_help(capacity, stop, held)))
+    choices.push(
+      forced[held] or order < 0 or (order == 0 and refill_could_help(capacity, stop, held))
+    )
   }
 
   choices
@@ -75,45 +85,49 @@ spec fn none_longer(these: [Int], those: [Int]) -> Bool {
   these.size == those.size and every held in 0..these.size { these[held] <= those[held] }
 }
 
-// The scaled distances from setting out for stop `at`, if the shorter choice is always taken.
-spec fn least_from(round: Round, at: Int) -> [Int] {
+// The scaled distances from setting out for stop `at`, if the shortest choice that the requests
+// allow is always taken.
+spec fn least_from(round: Round, requests: [Request], at: Int) -> [Int] {
   decreases round.stops.size - at
   claim result.size == round.capacity + 1
 
   amounts = range_list(0, round.capacity + 1)
   if not 0 <= at < round.stops.size { return amounts.map(_ => round.home) }
-  onward = least_from(round, at + 1)
+  onward = least_from(round, requests, at + 1)
   amounts.map(held => {
-    min(expected_if(true, round, at, onward, held), expected_if(false, round, at, onward, held))
+    refilling = expected_if(true, round, at, onward, held)
+    straight = expected_if(false, round, at, onward, held)
+    if must_refill(round, requests, at, held) { refilling } else { min(refilling, straight) }
   })
 }
 
-spec fn are_best(choices: [Bool], round: Round, at: Int) -> Bool {
+spec fn are_best(choices: [Bool], round: Round, requests: [Request], at: Int) -> Bool {
   0 <= at < round.stops.size
     and choices.size == round.capacity + 1
     and every held, refills in choices {
-      expected_if(refills, round, at, least_from(round, at + 1), held)
-        == least_from(round, at)[held]
+      (refills or not must_refill(round, requests, at, held))
+        and expected_if(refills, round, at, least_from(round, requests, at + 1), held)
+          == least_from(round, requests, at)[held]
     }
 }
 
-proof fn best_choices_reach_least(round: Round, plan: [List<Bool>], at: Int) {
+proof fn best_choices_reach_least(round: Round, requests: [Request], plan: [List<Bool>], at: Int) {
   require fits(plan, round), 0 <= at <= round.stops.size
-  require every each in 0..plan.size { are_best(plan[each], round, each) }
+  require every each in 0..plan.size { are_best(plan[each], round, requests, each) }
   decreases round.stops.size - at
-  claim expected_from(round, plan, at) == least_from(round, at)
+  claim expected_from(round, plan, at) == least_from(round, requests, at)
 
-  if at < round.stops.size { best_choices_reach_least(round, plan, at + 1) }
+  if at < round.stops.size { best_choices_reach_least(round, requests, plan, at + 1) }
 }
 
-proof fn no_plan_beats_least(round: Round, plan: [List<Bool>], at: Int) {
-  require fits(plan, round), 0 <= at <= round.stops.size
+proof fn no_plan_beats_least(round: Round, requests: [Request], plan: [List<Bool>], at: Int) {
+  require keeps_all(plan, round, requests), 0 <= at <= round.stops.size
   decreases round.stops.size - at
-  claim none_longer(least_from(round, at), expected_from(round, plan, at))
+  claim none_longer(least_from(round, requests, at), expected_from(round, plan, at))
 
   if at < round.stops.size {
-    no_plan_beats_least(round, plan, at + 1)
-    least = least_from(round, at + 1)
+    no_plan_beats_least(round, requests, plan, at + 1)
+    least = least_from(round, requests, at + 1)
     planned = expected_from(round, plan, at + 1)
     prove every held in 0..=round.capacity {
       expected_if(plan[at][held], round, at, least, held)
@@ -139,7 +153,7 @@ proof fn shorter_onward_is_shorter(
 
 // The promise in SPEC.md. That report.stet prints these two distances is only tested.
 pub proof fn advice_is_never_longer(round: Round) {
-  claim expected_distance(round, advise(round))
+  claim expected_distance(round, advise(round, []))
     .is_at_most(expected_distance(round, refill_when_empty(round)))
 }
 
@@ -159,9 +173,9 @@ pub spec fn has_no_nearer_points(other: Round, round: Round) -> Bool {
 
 // Each drive's filling point is picked for that drive alone. This says that a farther one never
 // pays, whatever the plan.
-pub proof fn farther_points_never_pay(round: Round, other: Round, plan: Plan) {
-  require has_no_nearer_points(other, round), fits(plan, other)
-  claim expected_distance(round, advise(round)).is_at_most(expected_distance(other, plan))
+pub proof fn farther_points_never_pay(round: Round, requests: [Request], other: Round, plan: Plan) {
+  require has_no_nearer_points(other, round), keeps_all(plan, round, requests)
+  claim expected_distance(round, advise(round, requests)).is_at_most(expected_distance(other, plan))
 
   nearer_points_are_shorter(round, other, plan, 0)
 }

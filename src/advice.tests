@@ -1,9 +1,12 @@
-import ./model { Sketch, average, compare, every_day, numbered_plan, round_with, stop_with }
+import ./model {
+  RequestSketches, Sketch, average, compare, every_day, may_go_straight, numbered_plan, request_for,
+  round_with, stop_with,
+}
 
 // The choices before a second street, which is 5 from the first and has an emergency trip of 8.
 fn choices_for(demands: [(Int, Int)], early: Int) -> List<Bool> {
   first = stop_with([(1, 1)], 1, 1, 2)
-  advise(round_with(3, [first, stop_with(demands, 5, early, 8)], 1))[1]
+  advise(round_with(3, [first, stop_with(demands, 5, early, 8)], 1), [])[1]
 }
 
 test "refills when the detour is shorter than the expected emergency trips" {
@@ -26,23 +29,47 @@ test "goes on with an empty tank to a street that seldom wants water" {
 test "refills for a later street's sake, while a filling point is near" {
   near = stop_with([(1, 1)], 5, 6, 2)
   far = stop_with([(2, 1)], 5, 50, 50)
-  expect advise(round_with(3, [near, near, far], 1))[1] == [true, true, true, false]
+  expect advise(round_with(3, [near, near, far], 1), [])[1] == [true, true, true, false]
 }
 
-test "over every possible day, no other plan drives less" (sketch: Sketch, number: u32) {
-  round = sketch.round()
-  advised = average(every_day(round, advise(round)), day => day.metres)
+test "protecting a street can move the refill to an earlier leg" {
+  near = stop_with([(1, 1)], 5, 6, 2)
+  clinic = stop_with([(1, 9), (2, 1)], 5, 50, 2)
+  round = round_with(3, [near, near, clinic], 1)
+  expect advise(round, [])[1..] == [[true, true, false, false], [false, false, false, false]]
+  expect advise(round, [request_for([2], 0, 1)])[1..]
+    == [[true, true, true, false], [true, true, false, false]]
+}
+
+// The same plan, with a refill wherever the requests rule out going straight.
+fn made_to_keep(plan: Plan, round: Round, requests: [Request]) -> Plan {
+  List.filled_by(plan.size, at => List.filled_by(plan[at].size, held => {
+    plan[at][held] or not may_go_straight(round, requests, at, held)
+  }))
+}
+
+test "over every possible day, no other plan drives less" (
+  sketch: Sketch,
+  asked: RequestSketches,
+  number: u32,
+) {
+  round = sketch.round(asked)
+  requests = each(List<Request>(), round.requests)
+  plan = advise(round, requests)
+  expect plan == made_to_keep(plan, round, requests)
+  advised = average(every_day(round, plan), day => day.metres)
 
   // Changing just one of the advised choices makes a closer rival than a plan picked at random.
   var rivals: List<Plan> = [refill_when_empty(round), numbered_plan(round, number)]
   for at in 0..round.stops.size {
-    var rival = advise(round)
+    var rival = plan
     held = Int(number) % (round.capacity + 1)
     rival[at][held] = not rival[at][held]
     rivals.push(rival)
   }
 
   for rival in rivals {
-    expect compare(advised, average(every_day(round, rival), day => day.metres)) <= 0
+    days = every_day(round, made_to_keep(rival, round, requests))
+    expect compare(advised, average(days, day => day.metres)) <= 0
   }
 }
