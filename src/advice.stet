@@ -1,24 +1,28 @@
 // Chooses when to refill early, working backward from the last stop.
-import ./distance { Outlook, expected_distance, expected_from, expected_if, scale }
+import ./distance { MeasuredPlan, Outlook, expected_distance, expected_from, expected_if, scale }
 import ./protection { keeps_all, must_refill }
 import ./round { Plan, Request, Round, Stop, fits, refill_when_empty }
 import ./tank { Capacity, Drums }
 
-// Returns the plan with the shortest expected distance, among those that keep the requests.
-pub fn advise(round: Round, requests: [Request]) -> Plan {
-  claim keeps_all(result, round, requests)
-
-  // No other plan that keeps them is shorter.
-  claim every other: Plan {
+// Whether a plan keeps the requests, and no other plan that keeps them is shorter.
+pub spec fn is_shortest(plan: Plan, round: Round, requests: [Request]) -> Bool {
+  keeps_all(plan, round, requests) and every other: Plan {
     if keeps_all(other, round, requests) {
-      none_longer(expected_from(round, result, 0), expected_from(round, other, 0))
-    }
-  } by {
-    if keeps_all(other, round, requests) {
-      best_choices_reach_least(round, requests, result, 0)
-      no_plan_beats_least(round, requests, other, 0)
+      none_longer(expected_from(round, plan, 0), expected_from(round, other, 0))
     }
   }
+}
+
+// The expected distance of such a plan, scaled.
+pub spec fn least_distance(round: Round, requests: [Request]) -> Int {
+  least_from(round, requests, 0)[round.capacity]
+}
+
+// Returns the plan with the shortest expected distance, among those that keep the requests.
+pub fn advise(round: Round, requests: [Request]) -> MeasuredPlan {
+  claim is_shortest(result.plan, round, requests)
+  claim result.is_for(round)
+  claim result.distance.numerator.value() == least_distance(round, requests)
 
   var plan = List.filled(round.stops.size, List<Bool>())
   var outlook = distance.at_end(round)
@@ -32,7 +36,17 @@ pub fn advise(round: Round, requests: [Request]) -> Plan {
     outlook = distance.on_setting_out(round.capacity, stop, plan[at], arrival)
   }
 
-  plan
+  proof best_choices_reach_least(round, requests, plan, 0)
+  proof distance.never_negative(round, plan, 0)
+  prove every other: Plan {
+    if keeps_all(other, round, requests) {
+      none_longer(least_from(round, requests, 0), expected_from(round, other, 0))
+    }
+  } by {
+    if keeps_all(other, round, requests) { no_plan_beats_least(round, requests, other, 0) }
+  }
+
+  MeasuredPlan { plan, distance: outlook.metres(round.capacity) }
 }
 
 // Says, for each amount in the tank, whether to refill on the way to this stop.
@@ -153,7 +167,7 @@ proof fn shorter_onward_is_shorter(
 
 // The promise in SPEC.md. That report.stet prints these two distances is only tested.
 pub proof fn advice_is_never_longer(round: Round) {
-  claim expected_distance(round, advise(round, []))
+  claim expected_distance(round, advise(round, []).plan)
     .is_at_most(expected_distance(round, refill_when_empty(round)))
 }
 
@@ -175,7 +189,8 @@ pub spec fn has_no_nearer_points(other: Round, round: Round) -> Bool {
 // pays, whatever the plan.
 pub proof fn farther_points_never_pay(round: Round, requests: [Request], other: Round, plan: Plan) {
   require has_no_nearer_points(other, round), keeps_all(plan, round, requests)
-  claim expected_distance(round, advise(round, requests)).is_at_most(expected_distance(other, plan))
+  claim expected_distance(round, advise(round, requests).plan)
+    .is_at_most(expected_distance(other, plan))
 
   nearer_points_are_shorter(round, other, plan, 0)
 }

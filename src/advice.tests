@@ -6,7 +6,7 @@ import ./model {
 // The choices before a second street, which is 5 from the first and has an emergency trip of 8.
 fn choices_for(demands: [(Int, Int)], early: Int) -> List<Bool> {
   first = stop_with([(1, 1)], 1, 1, 2)
-  advise(round_with(3, [first, stop_with(demands, 5, early, 8)], 1), [])[1]
+  advise(round_with(3, [first, stop_with(demands, 5, early, 8)], 1), []).plan[1]
 }
 
 test "refills when the detour is shorter than the expected emergency trips" {
@@ -29,15 +29,15 @@ test "goes on with an empty tank to a street that seldom wants water" {
 test "refills for a later street's sake, while a filling point is near" {
   near = stop_with([(1, 1)], 5, 6, 2)
   far = stop_with([(2, 1)], 5, 50, 50)
-  expect advise(round_with(3, [near, near, far], 1), [])[1] == [true, true, true, false]
+  expect advise(round_with(3, [near, near, far], 1), []).plan[1] == [true, true, true, false]
 }
 
 test "protecting a street can move the refill to an earlier leg" {
   near = stop_with([(1, 1)], 5, 6, 2)
   clinic = stop_with([(1, 9), (2, 1)], 5, 50, 2)
   round = round_with(3, [near, near, clinic], 1)
-  expect advise(round, [])[1..] == [[true, true, false, false], [false, false, false, false]]
-  expect advise(round, [request_for([2], 0, 1)])[1..]
+  expect advise(round, []).plan[1..] == [[true, true, false, false], [false, false, false, false]]
+  expect advise(round, [request_for([2], 0, 1)]).plan[1..]
     == [[true, true, true, false], [true, true, false, false]]
 }
 
@@ -55,9 +55,11 @@ test "over every possible day, no other plan drives less" (
 ) {
   round = sketch.round(asked)
   requests = each(List<Request>(), round.requests)
-  plan = advise(round, requests)
+  measured = advise(round, requests)
+  plan = measured.plan
   expect plan == made_to_keep(plan, round, requests)
   advised = average(every_day(round, plan), day => day.metres)
+  expect measured.distance == advised
 
   // Changing just one of the advised choices makes a closer rival than a plan picked at random.
   var rivals: List<Plan> = [refill_when_empty(round), numbered_plan(round, number)]

@@ -70,6 +70,10 @@ pub data Outlook { by_held: List<Integer>, scale: Integer }
 
 pub spec fn Outlook.values(self) -> [Int] { @by_held.map(distance => distance.value()) }
 
+pub fn Outlook.metres(self, held: Drums) -> Fraction {
+  Fraction { numerator: @by_held[held], denominator: @scale }
+}
+
 // The outlook after the last stop, when only the drive home remains.
 pub fn at_end(round: Round) -> Outlook {
   Outlook {
@@ -178,10 +182,24 @@ pub fn expected_distance(round: Round, plan: Plan) -> Fraction {
     outlook = on_setting_out(round.capacity, stop, plan[at], arrival)
   }
 
-  Fraction { numerator: outlook.by_held[round.capacity], denominator: outlook.scale }
+  outlook.metres(round.capacity)
 }
 
-proof fn never_negative(round: Round, plan: [List<Bool>], at: Int) {
+// A plan, and its expected distance.
+pub data MeasuredPlan { plan: Plan, distance: Fraction }
+
+pub spec fn MeasuredPlan.is_for(self, round: Round) -> Bool {
+  fits(@plan, round) and is_scaled(@distance, round, expected_from(round, @plan, 0)[round.capacity])
+}
+
+// Whether a fraction is the metres that a scaled distance for the whole round stands for.
+pub spec fn is_scaled(metres: Fraction, round: Round, scaled: Int) -> Bool {
+  metres.is_valid()
+    and metres.numerator.value() == scaled
+    and metres.denominator.value() == scale(round, 0)
+}
+
+pub proof fn never_negative(round: Round, plan: [List<Bool>], at: Int) {
   require fits(plan, round), 0 <= at <= round.stops.size
   decreases round.stops.size - at
   claim every distance in expected_from(round, plan, at) { distance >= 0 }

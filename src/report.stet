@@ -8,7 +8,7 @@ import ./round { Demand, Plan, Round, fits, refill_when_empty }
 import ./waiting
 
 pub fn text(round: Round, style: Style) -> Text {
-  advised = advice.advise(round, [])
+  advised = advice.advise(round, []).plan
   "{card.text(round, advised)}\n{comparison(round, advised, style)}"
 }
 
