@@ -23,6 +23,20 @@ pub spec fn Fraction.is_zero(self) -> Bool { @numerator.value() == 0 }
 
 pub spec fn Fraction.is_one(self) -> Bool { @numerator.value() == @denominator.value() }
 
+// These two are for the expected distances of one round, which all have the same denominator.
+pub fn Fraction.exceeds(self, other: Fraction) -> Bool {
+  proved require @denominator.value() == other.denominator.value()
+
+  @numerator.compare(other.numerator) > 0
+}
+
+pub fn Fraction.minus(self, other: Fraction) -> Fraction {
+  proved require @denominator.value() == other.denominator.value()
+  proved require @numerator.value() >= other.numerator.value()
+
+  Fraction { ..self, numerator: @numerator.sub(other.numerator) }
+}
+
 pub fn lowest_terms(fraction: Fraction) -> Fraction {
   proved require fraction.is_valid()
   claim result.is_valid() and result.is_zero() == fraction.is_zero()

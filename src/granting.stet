@@ -1,0 +1,75 @@
+// Decides which requests to grant. Protection is paid for out of what the card saves.
+import ./advice { advise, is_shortest, least_distance }
+import ./distance { MeasuredPlan, expected_distance, expected_from, is_scaled }
+import ./fraction { Fraction }
+import ./round { Plan, Request, Round, refill_when_empty }
+
+pub type Verdict =
+  | granted(added: Fraction)       // metres more than with only the earlier granted requests
+  | not_granted(excess: Fraction)  // metres more than refilling only when empty
+
+pub data Decision {
+  advised: MeasuredPlan,
+  unprotected: MeasuredPlan,
+  usual: MeasuredPlan,      // refilling only when empty
+  verdicts: List<Verdict>,  // one for each of the round's requests
+}
+
+// The expected distance of refilling only when empty, scaled.
+spec fn usual_distance(round: Round) -> Int {
+  expected_from(round, refill_when_empty(round), 0)[round.capacity]
+}
+
+// The definition of which of the round's first `count` requests are granted.
+spec fn granted_among(round: Round, count: Int) -> [Request] {
+  decreases count
+
+  request = round.requests.get(count - 1) else return []
+  earlier = granted_among(round, count - 1)
+  tried = earlier + [request]
+  if least_distance(round, tried) <= usual_distance(round) { tried } else { earlier }
+}
+
+// Whether a plan is the shortest that keeps the granted requests.
+pub spec fn is_advised(plan: Plan, round: Round) -> Bool {
+  is_shortest(plan, round, granted_among(round, round.requests.size))
+}
+
+// Whether this is the verdict on request `at`, with the right figure.
+pub spec fn Verdict.is_for(self, round: Round, at: Int) -> Bool {
+  request = round.requests.get(at) else return false
+  earlier = granted_among(round, at)
+  tried = least_distance(round, earlier + [request])
+  usual = usual_distance(round)
+  match self {
+    :granted(added) =>
+      tried <= usual and is_scaled(added, round, tried - least_distance(round, earlier))
+    :not_granted(excess) => tried > usual and is_scaled(excess, round, tried - usual)
+  }
+}
+
+pub fn decide(round: Round) -> Decision {
+  claim result.advised.is_for(round) and is_advised(result.advised.plan, round)
+  claim result.unprotected.is_for(round) and is_shortest(result.unprotected.plan, round, [])
+  claim result.usual.is_for(round) and result.usual.plan == refill_when_empty(round)
+  claim result.verdicts.size == round.requests.size
+  claim every at, verdict in result.verdicts { verdict.is_for(round, at) }
+
+  when_empty = refill_when_empty(round)
+  usual = MeasuredPlan { distance: expected_distance(round, when_empty), plan: when_empty }
+  unprotected = advise(round, [])
+
+  var advised = unprotected, granted = List<Request>(), verdicts = List<Verdict>()
+  for request in round.requests {
+    tried = advise(round, granted + [request])
+    if tried.distance.exceeds(usual.distance) {
+      verdicts.push(:not_granted(tried.distance.minus(usual.distance)))
+    } else {
+      verdicts.push(:granted(tried.distance.minus(advised.distance)))
+      granted.push(request)
+      advised = tried
+    }
+  }
+
+  Decision { advised, unprotected, usual, verdicts }
+}
