@@ -21,6 +21,22 @@ pub fn distance(metres: Fraction, style: Style) -> Text {
   "{kilometres.quotient.decimal()}.{rest.zero_pad(3)} km"
 }
 
+// How much longer one plan is than another. Only no difference at all is shown as 0.000 km.
+pub fn difference(metres: Fraction, style: Style) -> Text {
+  proved require metres.is_valid()
+  claim if style == :rounded and not metres.is_zero() and nearest(metres, 1) == 0 {
+    result == "<0.001 km"
+  } else {
+    result == distance(metres, style)
+  }
+
+  if style == :rounded and not metres.numerator.is_zero() and rounded(metres, 1).is_zero() {
+    return "<0.001 km"
+  }
+
+  distance(metres, style)
+}
+
 // Only what can't happen is shown as 0%, and only what's certain as 100%.
 pub fn chance(fraction: Fraction, style: Style) -> Text {
   proved require fraction.is_chance()

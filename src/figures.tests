@@ -7,6 +7,14 @@ test "a distance is rounded to the nearest metre" {
   expect distance(ratio(19_999, 2), :rounded) == "10.000 km"
 }
 
+test "a difference is rounded like a distance, but never to nothing" {
+  expect difference(ratio(0, 7), :rounded) == "0.000 km"
+  expect difference(ratio(499, 1000), :rounded) == "<0.001 km"
+  expect difference(ratio(1, 2), :rounded) == "0.001 km"
+  expect difference(ratio(0, 7), :exact) == "0 km"
+  expect difference(ratio(1, 4), :exact) == "1/4000 km"
+}
+
 test "a chance is rounded to a tenth of a percent, but never to 0% or 100%" {
   expect chance(ratio(0, 9), :rounded) == "0%"
   expect chance(ratio(1, 2001), :rounded) == "<0.1%"

@@ -61,7 +61,7 @@ pub fn decide(round: Round) -> Decision {
 
   var advised = unprotected, granted = List<Request>(), verdicts = List<Verdict>()
   for request in round.requests {
-    tried = advise(round, granted + [request])
+    tried = advise(round, copy granted + [request])
     if tried.distance.exceeds(usual.distance) {
       verdicts.push(:not_granted(tried.distance.minus(usual.distance)))
     } else {
