@@ -54,12 +54,45 @@ It exits with 1 for a mistake in the round, 2 for a wrong option or a file that 
 | `stop Bazaar Road: 3 at 25%, 5 at 1/2, 6 at 25%` | The next stop, with the drums that it may want and their chances, which add up to exactly 100%. |
 | `distance Depot <-> Bazaar Road: 1.5` | Kilometres either way, to 3 decimal places at most. |
 | `distance Depot -> Bazaar Road: 1.5` | The same, in one direction only. |
+| `protect Bazaar Road: 0%` | Asks for a limit on the chance of waiting, at every visit to that street. A street may have one such line. |
+| `protect-all 25%` | The same, for every stop. A round may have one. |
 
 Give the distance of each leg of the round, including the way home. Each stop also needs a filling point that it can go to and come back from, and each leg needs one that it can go by. Distances are used as given, so a filling point isn't considered where its distances are left out. But one that has no distance at all, and isn't a stop, is refused as a likely misspelling.
 
 An early refill fills the tank at whichever point makes that leg shortest. If a street wants more than the tank holds, the driver pours what there is, and makes as many trips as it takes to the point with the shortest round trip.
 
 A round of 200 stops, with a tank of 500 drums and 50 possible demands at each stop, takes about 3 seconds. Time and memory grow with the capacity. With the largest tank, 20 such stops take about 10 seconds and 35 MB.
+
+## Protecting a street
+Without a request, the card goes by distance alone. The *risk* of an amount is the chance that a stop wants more than that. Once a request is granted, the card sends the driver straight to a stop that it covers only if the risk of what he has left is at most the limit, or is no greater than a full tank's. Otherwise it says to refill. The card's plan is the shortest that keeps all the granted requests, so choices at earlier stops may change too.
+
+Protection is paid for out of what the card saves. Requests are tried in the file's order, so put the most important first. One is granted if the plan that keeps it, and those granted before it, is no longer than refilling only when empty. One that isn't granted has no effect, and the exit code is still 0.
+
+With these lines added to the Mylapore round:
+
+    protect Bazaar Road: 0%
+    protect Nochikuppam: 5%
+    protect-all 0%
+
+the card is followed by:
+
+    WHAT TO EXPECT                  With this card  Without protection  Refilling only when empty
+
+    Expected distance                    12.033 km           11.686 km                  12.439 km
+
+    Chance of waiting for a refill
+    1. Luz Church Road                          0%                  0%                         0%
+    2. Kutchery Road                          7.5%                7.5%                       7.5%
+    3. Bazaar Road                              0%               39.2%                      54.2%
+    4. Nochikuppam                           10.0%               17.0%                      39.8%
+
+    PROTECTION
+    Bazaar Road: granted, adds 0.271 km.
+    Nochikuppam: granted, adds 0.076 km.
+       4. Nochikuppam is over the limit even with a full tank.
+    Every street: NOT GRANTED, 0.131 km longer than refilling only when empty.
+
+"Adds" is measured from the plan with only the earlier granted requests.
 
 ## What's proved, and what's only tested
 Proved, for every round that the program finishes:

@@ -17,6 +17,11 @@ import ./round_file
 //   fill Lake
 //   stop Luz Road: 2 at 25%, 3 at 75%
 //   distance Depot <-> Luz Road: 1.2
+//   protect Luz Road: 0%
+//   protect-all 25%
+//
+// The last two are optional. They ask for a limit on the chance that one street, or each street,
+// waits for a refill.
 data Options {
   file: cli.FileOrDash,
   exact: Bool,  // print distances and chances as exact fractions

@@ -260,6 +260,13 @@ test "a missing file or a wrong command line exits with 2" with scenarios {
   })
 }
 
+test "the help shows how to ask for protection" with scenarios {
+  with_tool(() => {
+    help = run_command("--help").stdout
+    expect help.lines().has("protect Luz Road: 0%") and help.lines().has("protect-all 25%")
+  })
+}
+
 test "lost output exits with 3, on any command line that prints" with scenarios {
   words = ["", "round", "bad", "none", "--exact", "--help", "-h", "--version"]
   command = "{each(words)} {each(words)}".trim()

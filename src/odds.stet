@@ -53,7 +53,7 @@ pub fn parse_drums(word: Str) -> Drums {
 }
 
 // Reads a percentage such as `12.5%`, or a fraction such as `1/8`, in lowest terms.
-fn parse_chance(word: Str) -> Chance {
+pub fn parse_chance(word: Str) -> Chance {
   (top, bottom) = fraction_digits(word)
     else fail Mistake { message: "`{word}` isn't a chance, such as 25%, 12.5% or 1/3" }
   numerator = (Nat.parse_decimal(top) else fail too_fine()).to_integer()

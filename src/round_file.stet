@@ -4,18 +4,24 @@ import unicode
 import ./mistake { Mistake }
 import ./odds
 import ./roads { Place, RoadLength, Roads }
-import ./round { Odds, Round, Stop }
+import ./round { Chance, Odds, Request, Round, Stop }
 import ./tank { Capacity, max_capacity }
 
 type Kilometres = Decimal(3)
 
 data StopLine { place: Place, odds: Odds }
 data DistanceLine { line: Int, from: Place, to: Place, is_two_way: Bool, length: RoadLength }
+data RequestLine { line: Int, street: Place?, limit: Chance }  // `protect-all` has no street.
 
 // Whether this line gives the distance in one direction.
 spec fn DistanceLine.gives(self, from: Place, to: Place) -> Bool {
   (@from.key == from.key and @to.key == to.key)
     or (@is_two_way and @from.key == to.key and @to.key == from.key)
+}
+
+fn RequestLine.covers(self, place: Place) -> Bool {
+  street = @street else return true
+  street.key == place.key
 }
 
 // What the file says, before its lines are checked against each other.
@@ -25,6 +31,7 @@ type Draft {
   filling_points: List<Place> = [],
   stops: List<StopLine> = [],
   distances: List<DistanceLine> = [],
+  requests: List<RequestLine> = [],
 }
 
 pub fn parse(text: Str) -> Round {
@@ -76,10 +83,22 @@ fn Draft.add_line(edit self, number: Int, line: Str) {
     "fill" => @filling_points.push(parse_place(rest))
     "stop" => @stops.push(parse_stop(rest))
     "distance" => @distances.push(parse_distance(number, rest))
-    else => fail Mistake {
-      message: "expected capacity, start, fill, stop or distance, but found `{keyword}`",
+    "protect" => @add_request(parse_protect(number, rest))
+    "protect-all" => @add_request(parse_protect_all(number, rest))
+    else => {
+      keywords = "capacity, start, fill, stop, distance, protect or protect-all"
+      fail Mistake { message: "expected {keywords}, but found `{keyword}`" }
     }
   }
+}
+
+fn Draft.add_request(edit self, take request: RequestLine) {
+  if @requests.any(earlier => earlier.street?.key == request.street?.key) {
+    words = if request.street is some(street) { "protect {street.name}" } else { "protect-all" }
+    fail Mistake { message: "`{words}` is given twice" }
+  }
+
+  @requests.push(request)
 }
 
 fn parse_capacity(text: Str) -> Capacity {
@@ -117,6 +136,18 @@ fn parse_length(text: Str) -> RoadLength {
   kilometres = Kilometres.read(text.trim_suffix("km").trim())
     else fail Mistake { message: "`{text}` isn't a distance in km, with up to 3 decimal places" }
   RoadLength.of(kilometres.units) else fail Mistake { message: "`{text}` is negative or too long" }
+}
+
+fn parse_protect(line: Int, text: Str) -> RequestLine {
+  form = "protect NAME: CHANCE"
+  (name, some(limit)) = text.cut_last(':') else fail expected(form)
+  if limit.is_empty() { fail expected(form) }
+  RequestLine { line, street: parse_place(name), limit: odds.parse_chance(limit.trim()) }
+}
+
+fn parse_protect_all(line: Int, limit: Str) -> RequestLine {
+  if limit.is_empty() { fail expected("protect-all CHANCE") }
+  RequestLine { line, street: none, limit: odds.parse_chance(limit) }
 }
 
 fn expected(form: Str) -> Mistake { Mistake { message: "expected `{form}`" } }
@@ -176,13 +207,37 @@ fn Draft.check_filling_points(self) {
   }
 }
 
-// Whether a round has this draft's stops in order, and takes all its distances from the roads.
+// Whether a request has its line's limit, and covers just the stops that the line does.
+spec fn is_as_asked(request: Request, line: RequestLine, stops: [StopLine]) -> Bool {
+  request.limit == line.limit
+    and every at, stop in stops { request.stops.has(at) == line.covers(stop.place) }
+}
+
+// Finds the stops that a request covers.
+fn resolve(request: RequestLine, stops: [StopLine]) -> Request {
+  claim if succeeds { is_as_asked(result, request, stops) }
+
+  var covered = Set<Int>()
+  for at, stop in stops {
+    if request.covers(stop.place) { covered.add(at) }
+  }
+
+  street = request.street else return Request { street: none, stops: covered, limit: request.limit }
+  first = stops.first_where(stop => request.covers(stop.place))
+    else fail Mistake { message: "{street.name} isn't a stop", line: request.line }
+  Request { street: first.place.name, stops: covered, limit: request.limit }
+}
+
+// Whether a round has this draft's stops and requests in order, and takes all its distances from
+// the roads.
 spec fn Draft.describes(self, round: Round, roads: Roads) -> Bool {
   start = @start else return false
   last = @stops.last() else return false
   round.capacity == @capacity
     and round.start == start.name
     and round.home == roads.given(last.place, start)
+    and round.requests.size == @requests.size
+    and (every at, request in round.requests { is_as_asked(request, @requests[at], @stops) })
     and round.stops.size == @stops.size
     and every at, stop in round.stops {
       previous = if at == 0 { start } else { @stops[at - 1].place }
@@ -197,6 +252,7 @@ fn Draft.round(self) -> Round {
   start = @start else fail Mistake { message: "there's no `start` line" }
   last = @stops.last() else fail Mistake { message: "there's no `stop` line" }
   roads = @roads()
+  requests = @requests.map(request => resolve(request, @stops))
   @check_filling_points()
 
   stops = List.filled_by(@stops.size, at => {
@@ -204,7 +260,7 @@ fn Draft.round(self) -> Round {
     locate(@stops[at], previous, roads, @filling_points)
   })
 
-  Round { capacity, start: start.name, stops, home: roads.direct(last.place, start) }
+  Round { capacity, start: start.name, stops, home: roads.direct(last.place, start), requests }
 }
 
 // Whether a stop has its line's odds, the given distance, and the best filling point for each

@@ -111,7 +111,7 @@ test "a street may be visited twice, and may be a filling point" {
 
 test "a wrong line is refused by its number" {
   expect refusal_of_line("tank 4")
-    == "expected capacity, start, fill, stop or distance, but found `tank`"
+    == "expected capacity, start, fill, stop, distance, protect or protect-all, but found `tank`"
   expect refusal_of_line("capacity 4") == "the capacity is given twice"
   expect refusal_of_line("start Lake") == "the start is given twice"
   expect refusal_of_line("fill") == "a place needs a name"
@@ -169,6 +169,44 @@ test "a wrong distance is refused by its line number" {
     == "`{length}` isn't a distance in km, with up to 3 decimal places"
 }
 
+test "requests keep their order, and cover each visit, wherever they are in the file" {
+  requests = "PROTECT first  ST :1/3\nProtect-All 12.50%"
+  stops = "{sample}\nstop FIRST st: 1 at 100%"
+  expect parse(each("{requests}\n{stops}", "{stops}\n{requests}")).requests == [
+    Request { street: "First St", stops: Set.of([0, 2]), limit: Chance { times: 1, out_of: 3 } },
+    Request { street: none, stops: Set.of([0, 1, 2]), limit: Chance { times: 1, out_of: 8 } },
+  ]
+}
+
+test "a street can be protected whatever its name, and isn't taken for every street" {
+  name = each("Every street", "all", "#4, Block B: North-East", "கச்சேரி சாலை")
+  round = parse(sample.replace("Second St", name) + "\nprotect-all 0%\nprotect {name}: 100%")
+  expect round.requests[1]
+    == Request { street: name, stops: Set.of([1]), limit: Chance { times: 1, out_of: 1 } }
+}
+
+test "a wrong request is refused by its line number" {
+  expect refusal_of_line("protect Third St: 0%") == "Third St isn't a stop"
+  expect refusal_of_line("protect Depot: 0%") == "Depot isn't a stop"
+  expect refusal_of_line("protect : 0%") == "a place needs a name"
+  for line in ["protect", "protect First St", "protect First St: ", "protect all 5%"] {
+    expect refusal_of_line(line) == "expected `protect NAME: CHANCE`"
+  }
+
+  expect refusal_of_line("protect-all") == "expected `protect-all CHANCE`"
+
+  start = each("protect First St:", "protect-all")
+  expect refusal_of_line("{start} 101%") == "`101%` isn't between 0% and 100%"
+  limit = each("0", "-5%", "5 %", "5% 6%", "5% # clinic")
+  expect refusal_of_line("{start} {limit}") == "`{limit}` isn't a chance, such as 25%, 12.5% or 1/3"
+}
+
+test "a request that's given twice is refused at the second, even with the same limit" {
+  asked = "{sample}\nprotect First St: 5%\nprotect-all 5%\nprotect Second St: 5%"
+  expect refusal("{asked}\nprotect first st: 5%") == (16, "`protect first st` is given twice")
+  expect refusal("{asked}\nprotect-all 5%") == (16, "`protect-all` is given twice")
+}
+
 test "what's missing is named, and never guessed" {
   expect refusal("") == (none, "there's no `capacity` line")
   expect refusal_without("start") == "there's no `start` line"
@@ -218,6 +256,7 @@ test "a round is refused if any one use of a name is misspelled" (
 }
 
 test "a damaged file is read or refused, and never panics" (at: u16, cut: u8, inserted: Text) {
-  from = Int(at) % sample.size
-  _ = refusal(sample[..from] + inserted + sample[min(from + Int(cut), sample.size)..])
+  text = sample + each("", "\nprotect First St: 12.5%\nprotect-all 1/3")
+  from = Int(at) % text.size
+  _ = refusal(text[..from] + inserted + text[min(from + Int(cut), text.size)..])
 }
