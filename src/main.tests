@@ -250,6 +250,331 @@ test "a street may want more than the largest tank holds" with scenarios {
   })
 }
 
+test "requests are granted until the saving runs out" with scenarios {
+  round = example.utf8_lossy() + """
+    protect Bazaar Road: 0%
+    protect Nochikuppam: 5%
+    protect-all 0%
+    """
+
+  with_tool(() => {
+    expect run_command("-", input: round) == CommandResult {
+      stdout: """
+        DRIVER'S CARD
+
+        Start at Depot with a full tank of 12 drums.
+        Go straight to Luz Church Road.
+
+        1. Luz Church Road
+           If you run dry before the street is served, refill at Depot and come back.
+           0 to 12 drums left:  Go straight to Kutchery Road.
+
+        2. Kutchery Road
+           If you run dry before the street is served, refill at Canal Bank and come back.
+           0 to 5 drums left:   REFILL at Canal Bank, then go to Bazaar Road.
+           6 to 12 drums left:  Go straight to Bazaar Road.
+
+        3. Bazaar Road
+           If you run dry before the street is served, refill at Canal Bank and come back.
+           0 to 7 drums left:   REFILL at Canal Bank, then go to Nochikuppam.
+           8 to 12 drums left:  Go straight to Nochikuppam.
+
+        4. Nochikuppam
+           If you run dry before the street is served, refill at Canal Bank and come back.
+           When the street is served, return to Depot.
+
+        WHAT TO EXPECT                  With this card  Without protection  Refilling only when empty
+
+        Expected distance                    12.033 km           11.686 km                  12.439 km
+
+        Chance of waiting for a refill
+        1. Luz Church Road                          0%                  0%                         0%
+        2. Kutchery Road                          7.5%                7.5%                       7.5%
+        3. Bazaar Road                              0%               39.2%                      54.2%
+        4. Nochikuppam                           10.0%               17.0%                      39.8%
+
+        PROTECTION
+        Bazaar Road: granted, adds 0.271 km.
+        Nochikuppam: granted, adds 0.076 km.
+           4. Nochikuppam is over the limit even with a full tank.
+        Every street: NOT GRANTED, 0.131 km longer than refilling only when empty.
+
+        """,
+    }
+  })
+}
+
+test "a limit that's a fraction, with exact figures" with scenarios {
+  round = example.utf8_lossy() + "protect Bazaar Road: 1/3"
+  with_tool(() => {
+    expect run_command("--exact -", input: round) == CommandResult {
+      stdout: """
+        DRIVER'S CARD
+
+        Start at Depot with a full tank of 12 drums.
+        Go straight to Luz Church Road.
+
+        1. Luz Church Road
+           If you run dry before the street is served, refill at Depot and come back.
+           0 to 12 drums left:  Go straight to Kutchery Road.
+
+        2. Kutchery Road
+           If you run dry before the street is served, refill at Canal Bank and come back.
+           0 to 4 drums left:   REFILL at Canal Bank, then go to Bazaar Road.
+           5 to 12 drums left:  Go straight to Bazaar Road.
+
+        3. Bazaar Road
+           If you run dry before the street is served, refill at Canal Bank and come back.
+           0 to 3 drums left:   REFILL at Canal Bank, then go to Nochikuppam.
+           4 to 12 drums left:  Go straight to Nochikuppam.
+
+        4. Nochikuppam
+           If you run dry before the street is served, refill at Canal Bank and come back.
+           When the street is served, return to Depot.
+
+        WHAT TO EXPECT                  With this card  Without protection  Refilling only when empty
+
+        Expected distance                  1487/125 km       23371/2000 km            149273/12000 km
+
+        Chance of waiting for a refill
+        1. Luz Church Road                           0                   0                          0
+        2. Kutchery Road                          3/40                3/40                       3/40
+        3. Bazaar Road                            1/30              47/120                      13/24
+        4. Nochikuppam                          29/100              17/100                    159/400
+
+        PROTECTION
+        Bazaar Road: granted, adds 421/2000 km.
+
+        """,
+    }
+  })
+}
+
+test "a request that isn't granted doesn't stop later ones" with scenarios {
+  round = example.utf8_lossy() + """
+    protect-all 0%
+    protect Kutchery Road: 0%
+    protect Bazaar Road: 0%
+    protect Nochikuppam: 10%
+    """
+
+  with_tool(() => {
+    expect run_command("-", input: round) == CommandResult {
+      stdout: """
+        DRIVER'S CARD
+
+        Start at Depot with a full tank of 12 drums.
+        Go straight to Luz Church Road.
+
+        1. Luz Church Road
+           If you run dry before the street is served, refill at Depot and come back.
+           0 to 6 drums left:   REFILL at Depot, then go to Kutchery Road.
+           7 to 12 drums left:  Go straight to Kutchery Road.
+
+        2. Kutchery Road
+           If you run dry before the street is served, refill at Canal Bank and come back.
+           0 to 1 drums left:   REFILL at Canal Bank, then go to Bazaar Road.
+           2 to 12 drums left:  Go straight to Bazaar Road.
+
+        3. Bazaar Road
+           If you run dry before the street is served, refill at Canal Bank and come back.
+           0 to 7 drums left:   REFILL at Canal Bank, then go to Nochikuppam.
+           8 to 12 drums left:  Go straight to Nochikuppam.
+
+        4. Nochikuppam
+           If you run dry before the street is served, refill at Canal Bank and come back.
+           When the street is served, return to Depot.
+
+        WHAT TO EXPECT                  With this card  Without protection  Refilling only when empty
+
+        Expected distance                    12.290 km           11.686 km                  12.439 km
+
+        Chance of waiting for a refill
+        1. Luz Church Road                          0%                  0%                         0%
+        2. Kutchery Road                            0%                7.5%                       7.5%
+        3. Bazaar Road                           26.7%               39.2%                      54.2%
+        4. Nochikuppam                           10.0%               17.0%                      39.8%
+
+        PROTECTION
+        Every street: NOT GRANTED, 0.131 km longer than refilling only when empty.
+        Kutchery Road: granted, adds 0.572 km.
+        Bazaar Road: NOT GRANTED, 0.056 km longer than refilling only when empty.
+        Nochikuppam: granted, adds 0.033 km.
+
+        """,
+    }
+  })
+}
+
+test "a looser request doesn't undo a stricter one" with scenarios {
+  round = example.utf8_lossy() + """
+    protect-all 30%
+    protect Bazaar Road: 50%
+    protect Nochikuppam: 0%
+    """
+
+  with_tool(() => {
+    expect run_command("-", input: round) == CommandResult {
+      stdout: """
+        DRIVER'S CARD
+
+        Start at Depot with a full tank of 12 drums.
+        Go straight to Luz Church Road.
+
+        1. Luz Church Road
+           If you run dry before the street is served, refill at Depot and come back.
+           0 to 3 drums left:   REFILL at Depot, then go to Kutchery Road.
+           4 to 12 drums left:  Go straight to Kutchery Road.
+
+        2. Kutchery Road
+           If you run dry before the street is served, refill at Canal Bank and come back.
+           0 to 5 drums left:   REFILL at Canal Bank, then go to Bazaar Road.
+           6 to 12 drums left:  Go straight to Bazaar Road.
+
+        3. Bazaar Road
+           If you run dry before the street is served, refill at Canal Bank and come back.
+           0 to 7 drums left:   REFILL at Canal Bank, then go to Nochikuppam.
+           8 to 12 drums left:  Go straight to Nochikuppam.
+
+        4. Nochikuppam
+           If you run dry before the street is served, refill at Canal Bank and come back.
+           When the street is served, return to Depot.
+
+        WHAT TO EXPECT                  With this card  Without protection  Refilling only when empty
+
+        Expected distance                    12.033 km           11.686 km                  12.439 km
+
+        Chance of waiting for a refill
+        1. Luz Church Road                          0%                  0%                         0%
+        2. Kutchery Road                          7.5%                7.5%                       7.5%
+        3. Bazaar Road                              0%               39.2%                      54.2%
+        4. Nochikuppam                           10.0%               17.0%                      39.8%
+
+        PROTECTION
+        Every street: granted, adds 0.347 km.
+        Bazaar Road: granted, adds 0.000 km.
+        Nochikuppam: granted, adds 0.000 km.
+           4. Nochikuppam is over the limit even with a full tank.
+
+        """,
+    }
+  })
+}
+
+test "a request covers both visits to its street, and is spelled as the first" with scenarios {
+  round = """
+    protect CLINIC  lane: 0%
+    capacity 6
+    start Depot
+    fill Lake
+    stop Clinic Lane: 2 at 100%
+    stop Temple Street: 1 at 50%, 3 at 50%
+    stop clinic lane: 1 at 90%, 3 at 10%, 6 at 0%
+    stop Market Lane: 6 at 100%
+    distance Depot <-> Clinic Lane: 2
+    distance Clinic Lane <-> Temple Street: 1
+    distance Clinic Lane <-> Market Lane: 3
+    distance Market Lane <-> Depot: 4
+    distance Lake <-> Clinic Lane: 0.5
+    distance Lake -> Temple Street: 0.7
+    distance Temple Street -> Lake: 1.5
+    distance Lake <-> Market Lane: 3
+    """
+
+  with_tool(() => {
+    expect run_command("-", input: round) == CommandResult {
+      stdout: """
+        DRIVER'S CARD
+
+        Start at Depot with a full tank of 6 drums.
+        Go straight to Clinic Lane.
+
+        1. Clinic Lane
+           If you run dry before the street is served, refill at Lake and come back.
+           0 to 5 drums left:  REFILL at Lake, then go to Temple Street.
+           6 drums left:       Go straight to Temple Street.
+
+        2. Temple Street
+           If you run dry before the street is served, refill at Lake and come back.
+           0 to 2 drums left:  REFILL at Lake, then go to clinic lane.
+           3 to 6 drums left:  Go straight to clinic lane.
+
+        3. clinic lane
+           If you run dry before the street is served, refill at Lake and come back.
+           0 to 5 drums left:  REFILL at Lake, then go to Market Lane.
+           6 drums left:       Go straight to Market Lane.
+
+        4. Market Lane
+           If you run dry before the street is served, refill at Lake and come back.
+           When the street is served, return to Depot.
+
+        WHAT TO EXPECT                  With this card  Without protection  Refilling only when empty
+
+        Expected distance                    11.700 km           11.550 km                  14.300 km
+
+        Chance of waiting for a refill
+        1. Clinic Lane                              0%                  0%                         0%
+        2. Temple Street                            0%                  0%                         0%
+        3. clinic lane                              0%                5.0%                       5.0%
+        4. Market Lane                              0%                  0%                      50.0%
+
+        PROTECTION
+        Clinic Lane: granted, adds 0.150 km.
+
+        """,
+    }
+  })
+}
+
+test "a request that goes over by less than a metre isn't granted" with scenarios {
+  round = temple_round.replace("2 at 50%, 6 at 50%", "2 at 1/10000, 6 at 9999/10000")
+    + "\nprotect Market Lane: 0%\nprotect-all 25%"
+  with_tool(() => {
+    expect run_command("-", input: round) == CommandResult {
+      stdout: """
+        DRIVER'S CARD
+
+        Start at Depot with a full tank of 6 drums.
+        Go straight to Temple Street.
+
+        1. Temple Street
+           If you run dry before the street is served, refill at Lake and come back.
+           0 to 2 drums left:  REFILL at Lake, then go to Market Lane.
+           3 to 6 drums left:  Go straight to Market Lane.
+
+        2. Market Lane
+           If you run dry before the street is served, refill at Lake and come back.
+           When the street is served, return to Depot.
+
+        WHAT TO EXPECT                  With this card  Without protection  Refilling only when empty
+
+        Expected distance                     7.500 km            7.500 km                   7.500 km
+
+        Chance of waiting for a refill
+        1. Temple Street                            0%                  0%                         0%
+        2. Market Lane                           <0.1%               <0.1%                      <0.1%
+
+        PROTECTION
+        Market Lane: NOT GRANTED, <0.001 km longer than refilling only when empty.
+        Every street: granted, adds 0.000 km.
+
+        """,
+    }
+  })
+}
+
+test "a mistake in a request exits with 1, by its line" with scenarios {
+  twice = "{temple_round}\nprotect Market Lane: 0%\nprotect market lane: 10%"
+  with_tool(() => {
+    expect run_command("-", input: "{temple_round}\nprotect Lake: 0%")
+      == CommandResult { exit_code: 1, stderr: "refill: -: line 11: Lake isn't a stop\n" }
+    expect run_command("-", input: twice) == CommandResult {
+      exit_code: 1,
+      stderr: "refill: -: line 12: `protect market lane` is given twice\n",
+    }
+  })
+}
+
 test "a missing file or a wrong command line exits with 2" with scenarios {
   with_tool(() => {
     expect run_command("none")
