@@ -2,7 +2,7 @@
 """Checks the built program on random rounds, from the file to the printed figures.
 
 It follows the printed card as a driver would, and compares that with the best that a driver can
-do. A round that lacks a distance which it needs has to be refused.
+do within the granted requests. A round that lacks a distance which it needs has to be refused.
 """
 import collections
 import functools
@@ -22,9 +22,10 @@ class Round:
         self.capacity, self.points, self.stops, self.odds = capacity, points, stops, odds
         self.km = km | {(place, place): 0 for place in points + stops}
         self.legs = list(zip(["Depot"] + stops, stops))
+        self.requests = []  # Each is a street, or None for every street, and a limit.
 
     def text(self, rng):
-        """Writes the file. Only the points and the stops are kept in order."""
+        """Writes the file. Only the points, the stops and the requests are kept in order."""
         points = [f"{'start' if point == 'Depot' else 'fill'} {point}" for point in self.points]
         stops = []
         for stop, odds in zip(self.stops, self.odds):
@@ -37,7 +38,11 @@ class Round:
                 arrow = "<->" if is_two_way else "->"
                 others.append(f"distance {a.upper()} {arrow} {b}: {float(km)}")
         rng.shuffle(others)
-        turns = [lines for lines in (points, stops, others) for _ in lines]
+        requests = []
+        for street, limit in self.requests:
+            start = f"protect {street.lower()}:" if street else "protect-all"
+            requests.append(f"{start} {limit.numerator}/{limit.denominator}")
+        turns = [lines for lines in (points, stops, requests, others) for _ in lines]
         rng.shuffle(turns)
         return "\n".join(lines.pop(0) for lines in turns)
 
@@ -97,24 +102,60 @@ class Round:
             distance += chance * (km + self.km[self.stops[-1], "Depot"])
         return [distance, *waits]
 
+    def risk(self, at, amount):
+        return sum(p for drums, p in self.odds[at].items() if drums > amount)
+
+    def most_risk(self, requests, at):
+        """The greatest risk that the requests allow at a stop."""
+        limits = [limit for street, limit in requests if street in (None, self.stops[at])]
+        return max(min(limits, default=1), self.risk(at, self.capacity))
+
+    def may_go_straight(self, requests, at, held):
+        return self.risk(at, held) <= self.most_risk(requests, at)
+
     @functools.cache
-    def least(self, at, held):
+    def least(self, requests, at, held):
         """The least expected distance from here on, for a driver who may use any filling point."""
         if at == len(self.stops):
             return self.km[self.stops[-1], "Depot"]
-        choices = [None] + self.usable_points(*self.legs[at])
-        return min(self.least_by(point, at, held) for point in choices)
+        choices = self.usable_points(*self.legs[at])
+        if self.may_go_straight(requests, at, held):
+            choices.append(None)
+        return min(self.least_by(requests, point, at, held) for point in choices)
 
     @functools.cache
-    def least_by(self, point, at, held):
+    def least_by(self, requests, point, at, held):
         """The same, if this leg goes by a given point, or straight."""
         place, stop = self.legs[at]
         km = self.via(place, point, stop) if point else self.km[place, stop]
         trip = min(self.via(stop, each, stop) for each in self.usable_points(stop, stop))
         for drums, p in self.odds[at].items():
             left, trips = self.pour(self.capacity if point else held, drums)
-            km += p * (trips * trip + self.least(at + 1, left))
+            km += p * (trips * trip + self.least(requests, at + 1, left))
         return km
+
+    def saving(self, requests, at, held):
+        """How much shorter it is to refill on the way to a stop than to go straight."""
+        point = self.best_points(*self.legs[at])[0]
+        return self.least_by(requests, None, at, held) - self.least_by(requests, point, at, held)
+
+    def should_refill(self, requests, at, held):
+        if not self.may_go_straight(requests, at, held):
+            return True
+        saving = self.saving(requests, at, held)
+        return saving > 0 or (saving == 0 and held < self.capacity and self.risk(at, held) > 0)
+
+    def grant(self, usual_km):
+        """Returns the granted requests, and for each request, whether it's one and its figure."""
+        granted, verdicts = (), []
+        for request in self.requests:
+            km = self.least((*granted, request), 0, self.capacity)
+            if km <= usual_km:
+                verdicts.append((True, km - self.least(granted, 0, self.capacity)))
+                granted += (request,)
+            else:
+                verdicts.append((False, km - usual_km))
+        return granted, verdicts
 
 
 def to_odds(counts):
@@ -153,6 +194,29 @@ def varied_round(rng):
     return Round(capacity, points, stops, odds, km)
 
 
+def with_requests(case, rng):
+    streets = [None, *sorted(set(case.stops))]
+    for street in rng.sample(streets, rng.randint(1, len(streets))):
+        # Some limits are exactly the risk of an amount.
+        at = case.stops.index(street) if street else -1
+        risk = case.risk(at, rng.randint(0, case.capacity))
+        case.requests.append((street, rng.choice([0, risk, Fraction(rng.randint(0, 10), 10)])))
+    return case
+
+
+def small_protected_round(rng):
+    case = small_round(rng)
+    if rng.random() < 0.5:
+        # With small demands and lopsided odds, plans often tie or are less than a metre apart.
+        amounts = range(case.capacity + 1)
+        case.odds = [to_odds({n: rng.choice([1, 2, 50_000]) for n in amounts}) for _ in case.stops]
+    return with_requests(case, rng)
+
+
+def varied_protected_round(rng):
+    return with_requests(varied_round(rng), rng)
+
+
 def read_card(output, case):
     """Returns where to refill early and in an emergency. Every amount needs just one line."""
     _, opening, *parts = output.split("\n\nWHAT TO EXPECT")[0].split("\n\n")
@@ -185,8 +249,8 @@ def read_card(output, case):
 
 
 def read_figures(output):
-    """Returns the advised plan's column, and that of refilling only when empty."""
-    lines = output.split("WHAT TO EXPECT")[1].splitlines()[1:]
+    """Returns each plan's column, from its heading down."""
+    lines = output.split("WHAT TO EXPECT")[1].split("\nPROTECTION\n")[0].splitlines()
     rows = [cells[1:] for line in lines if len(cells := re.split("  +", line)) > 1]
     return [list(column) for column in zip(*rows, strict=True)]
 
@@ -206,6 +270,22 @@ def rounded(distance, *waits):
         return {0: "<0.1%", 1000: ">99.9%"}.get(tenths, f"{tenths / 10:.1f}%")
 
     return [f"{thousandths(distance) / 1000:.3f} km", *map(percentage, waits)]
+
+
+def protection_section(case, verdicts, style):
+    lines = []
+    for (street, limit), (is_granted, km) in zip(case.requests, verdicts):
+        name, [figure] = street or "Every street", style(km)
+        if km != 0 and figure == "0.000 km":
+            figure = "<0.001 km"
+        if not is_granted:
+            lines.append(f"{name}: NOT GRANTED, {figure} longer than refilling only when empty.\n")
+            continue
+        lines.append(f"{name}: granted, adds {figure}.\n")
+        for at, stop in enumerate(case.stops):
+            if street in (None, stop) and case.risk(at, case.capacity) > limit:
+                lines.append(f"   {at + 1}. {stop} is over the limit even with a full tank.\n")
+    return "".join(lines)
 
 
 def run(text, *options):
@@ -230,27 +310,34 @@ def check(case, text):
     nearest = [case.best_points(stop, stop)[0] for stop in case.stops]
     assert emergency == nearest
 
-    # Every line of the card is the best choice, even for an amount that the odds rule out.
-    has_tied_choice = False
-    for (at, held), advice in early.items():
-        saving = case.least_by(None, at, held) - case.least_by(on_the_way[at], at, held)
-        may_want_more = any(p > 0 and drums > held for drums, p in case.odds[at].items())
-        refills = saving > 0 or (saving == 0 and held < case.capacity and may_want_more)
-        assert advice == (on_the_way[at] if refills else None)
-        has_tied_choice |= saving == 0 and held < case.capacity
-
     def refilling(choices):
         points = (on_the_way[at] for at, _ in early)
         plan = {key: refills and point for key, refills, point in zip(early, choices, points)}
         return case.drive(plan, nearest)
 
     advised, usual = case.drive(early, emergency), refilling([held == 0 for _, held in early])
-    assert read_figures(exact_output) == [exact(*advised), exact(*usual)]
-    assert read_figures(rounded_output) == [rounded(*advised), rounded(*usual)]
-    assert advised[0] == case.least(0, case.capacity) <= usual[0]
+    unprotected = refilling([case.should_refill((), at, held) for at, held in early])
+    granted, verdicts = case.grant(usual[0])
+
+    # Every line of the card is the best choice, even for an amount that the odds rule out.
+    has_tied_choice = False
+    for (at, held), advice in early.items():
+        assert advice == (on_the_way[at] if case.should_refill(granted, at, held) else None)
+        has_tied_choice |= case.saving(granted, at, held) == 0 and held < case.capacity
+
+    columns = [("With this card", advised), ("Refilling only when empty", usual)]
+    if case.requests:
+        columns.insert(1, ("Without protection", unprotected))
+    for output, style in (exact_output, exact), (rounded_output, rounded):
+        assert read_figures(output) == [[heading, *style(*plan)] for heading, plan in columns]
+        sections = [protection_section(case, verdicts, style)] if case.requests else []
+        assert output.split("\n\nPROTECTION\n")[1:] == sections
+
+    assert all(waits <= case.most_risk(granted, at) for at, waits in enumerate(advised[1:]))
+    assert advised[0] == case.least(granted, 0, case.capacity) <= usual[0]
     if len(early) <= 9:
-        every_plan = itertools.product([False, True], repeat=len(early))
-        assert min(refilling(choices)[0] for choices in every_plan) == advised[0]
+        allowed = ({True, not case.may_go_straight(granted, at, held)} for at, held in early)
+        assert min(refilling(choices)[0] for choices in itertools.product(*allowed)) == advised[0]
 
     places = set(case.points + case.stops)
     kinds = {
@@ -268,12 +355,22 @@ def check(case, text):
         "a long round with a large tank": len(case.stops) >= 5 and case.capacity >= 8,
         "a chance below 0.1%": "<0.1%" in rounded_output,
         "a chance above 99.9%": ">99.9%" in rounded_output,
+        "three plans of different lengths": unprotected[0] < advised[0] < usual[0],
+        "protection that takes all the saving": unprotected[0] < advised[0] == usual[0],
+        "a grant after a refusal": re.search("NOT GRANTED.*granted", rounded_output, re.DOTALL),
+        "a difference below a metre": "<0.001 km" in rounded_output,
+        "a stop that's over its limit": "over the limit" in rounded_output,
     }
     return {kind for kind, is_covered in kinds.items() if is_covered}
 
 
 covered = collections.Counter()
-for make_round, count in (small_round, 150), (varied_round, 500):
+for make_round, count in [
+    (small_round, 150),
+    (varied_round, 500),
+    (small_protected_round, 400),
+    (varied_protected_round, 900),
+]:
     for seed in range(count):
         rng = random.Random(seed)
         case = make_round(rng)
@@ -284,5 +381,5 @@ for make_round, count in (small_round, 150), (varied_round, 500):
             print(f"{make_round.__name__}, seed {seed}:", text, *run(text, "--exact"), sep="\n")
             raise
 
-# A change to how rounds are drawn mustn't quietly stop reaching one of the 13 kinds.
-assert len(covered) == 13 and min(covered.values()) >= 20, covered
+# A change to how rounds are drawn mustn't quietly stop reaching one of the 18 kinds.
+assert len(covered) == 18 and min(covered.values()) >= 20, covered

@@ -3,7 +3,7 @@
 # possible demands at each stop.
 set -eu
 
-# Takes the number of stops and the capacity, and leaves the card in `out`.
+# Takes the number of stops, the capacity and any requests, and leaves the card in `out`.
 plan() {
   awk -v stops="$1" -v capacity="$2" 'BEGIN {
     print "capacity", capacity
@@ -16,6 +16,7 @@ plan() {
       for (p = 0; p < 20; p++) printf "distance Street %d <-> Point %d: %d.5\n", s, p, 1 + (s + p * p) % 29
     }
   }' > round
+  printf '%s\n' "${3-}" >> round
 
   start=$(date +%s)
   "$PROGRAM" round > out
@@ -31,3 +32,13 @@ awk '/^Expected distance/ { shorter = $3 < $5 } END { exit !shorter }' out
 plan 6 100000
 awk '/^Expected distance/ { same = $3 == $5 } END { exit !same }' out
 [ "$(grep -c ' 0%  *0%$' out)" = 6 ]
+
+# The same two rounds, with requests. The saving pays for one street, but not for all of them.
+plan 200 500 'protect-all 0%
+protect Street 6: 0%'
+awk '/^Expected distance/ { between = $5 < $3 && $3 < $7 } END { exit !between }' out
+grep -q '^Every street: NOT GRANTED' out
+grep -q '^7\. Street 6  *0% ' out
+
+plan 6 100000 'protect-all 0%'
+grep -q '^Every street: granted, adds 0\.000 km\.$' out
