@@ -165,12 +165,6 @@ proof fn shorter_onward_is_shorter(
     <= expected_if(refills, round, at, longer, held)
 }
 
-// The promise in SPEC.md. That report.stet prints these two distances is only tested.
-pub proof fn advice_is_never_longer(round: Round) {
-  claim expected_distance(round, advise(round, []).plan)
-    .is_at_most(expected_distance(round, refill_when_empty(round)))
-}
-
 // Whether `other` is the same round, but perhaps with filling points that are farther away.
 pub spec fn has_no_nearer_points(other: Round, round: Round) -> Bool {
   other.capacity == round.capacity

@@ -2,6 +2,7 @@
 import ./advice { advise, is_shortest, least_distance }
 import ./distance { MeasuredPlan, expected_distance, expected_from, is_scaled }
 import ./fraction { Fraction }
+import ./protection { keeps_all }
 import ./round { Plan, Request, Round, refill_when_empty }
 
 pub type Verdict =
@@ -55,16 +56,28 @@ pub fn decide(round: Round) -> Decision {
   claim result.verdicts.size == round.requests.size
   claim every at, verdict in result.verdicts { verdict.is_for(round, at) }
 
+  // The promise in SPEC.md, whatever is requested.
+  claim result.advised.distance.is_at_most(result.usual.distance)
+
   when_empty = refill_when_empty(round)
   usual = MeasuredPlan { distance: expected_distance(round, when_empty), plan: when_empty }
   unprotected = advise(round, [])
 
   var advised = unprotected, granted = List<Request>(), verdicts = List<Verdict>()
-  for request in round.requests {
+  for at, request in round.requests {
+    invariant identical(granted[..], granted_among(round, at))
+    invariant advised.is_for(round) and is_shortest(advised.plan, round, granted)
+    invariant advised.distance.numerator.value() == least_distance(round, granted)
+    invariant least_distance(round, granted) <= usual_distance(round)
+    invariant verdicts.size == at
+    invariant every earlier, verdict in verdicts { verdict.is_for(round, earlier) }
+
     tried = advise(round, copy granted + [request])
     if tried.distance.exceeds(usual.distance) {
       verdicts.push(:not_granted(tried.distance.minus(usual.distance)))
     } else {
+      // The new plan keeps the earlier requests too, so it can't be shorter than their best.
+      prove keeps_all(tried.plan, round, granted)
       verdicts.push(:granted(tried.distance.minus(advised.distance)))
       granted.push(request)
       advised = tried
