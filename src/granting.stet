@@ -2,7 +2,7 @@
 import ./advice { advise, is_shortest, least_distance }
 import ./distance { MeasuredPlan, expected_distance, expected_from, is_scaled }
 import ./fraction { Fraction }
-import ./protection { keeps_all }
+import ./protection { keeps_all, limits_waiting }
 import ./round { Plan, Request, Round, refill_when_empty }
 
 pub type Verdict =
@@ -59,6 +59,18 @@ pub fn decide(round: Round) -> Decision {
   // The promise in SPEC.md, whatever is requested.
   claim result.advised.distance.is_at_most(result.usual.distance)
 
+  // No street that's told it's protected waits more often than was asked.
+  claim every at, verdict in result.verdicts {
+    if verdict is :granted(_) {
+      limits_waiting(result.advised.plan, round, round.requests[at])
+    }
+  } by {
+    if verdict is :granted(_) {
+      all = granted_among(round, round.requests.size)
+      protection.keeping_limits_waiting(result.advised.plan, round, all, round.requests[at])
+    }
+  }
+
   when_empty = refill_when_empty(round)
   usual = MeasuredPlan { distance: expected_distance(round, when_empty), plan: when_empty }
   unprotected = advise(round, [])
@@ -71,6 +83,9 @@ pub fn decide(round: Round) -> Decision {
     invariant least_distance(round, granted) <= usual_distance(round)
     invariant verdicts.size == at
     invariant every earlier, verdict in verdicts { verdict.is_for(round, earlier) }
+    invariant every earlier, verdict in verdicts {
+      if verdict is :granted(_) { granted.has(round.requests[earlier]) }
+    }
 
     tried = advise(round, copy granted + [request])
     if tried.distance.exceeds(usual.distance) {

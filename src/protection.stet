@@ -1,7 +1,8 @@
 // What a request for protection asks of a plan.
-import ./round { Chance, Odds, Request, Round, fits }
+import ./fraction { Fraction }
+import ./round { Chance, Odds, Plan, Request, Round, fits }
 import ./tank { Capacity, Drums }
-import ./waiting { uncovered }
+import ./waiting { is_chance_of_waiting, uncovered }
 
 // The *risk* of an amount is the chance that the stop wants more than that.
 pub spec fn risk_is_within(limit: Chance, odds: Odds, held: Int) -> Bool {
@@ -73,4 +74,57 @@ fn risk_weight(odds: Odds, held: Drums) -> Int {
   claim result == uncovered(odds.demands, held)
 
   odds.demands.sum(demand => if demand.drums > held { demand.weight } else { 0 })
+}
+
+// What a request is for: at each stop that it covers, the chance of waiting is at most the limit,
+// or a full tank's risk if that's greater.
+pub spec fn limits_waiting(plan: Plan, round: Round, request: Request) -> Bool {
+  fits(plan, round) and every at, stop in round.stops {
+    every chance: Fraction {
+      if request.stops.has(at) and is_chance_of_waiting(chance, round, plan, at) {
+        is_low_enough(chance, request.limit, round.capacity, stop.odds)
+      }
+    }
+  }
+}
+
+spec fn is_low_enough(chance: Fraction, limit: Chance, capacity: Capacity, odds: Odds) -> Bool {
+  waits = chance.numerator.value()
+  days = chance.denominator.value()
+  waits * limit.out_of <= limit.times * days
+    or waits * odds.total <= uncovered(odds.demands, capacity) * days
+}
+
+pub proof fn keeping_limits_waiting(
+  plan: Plan,
+  round: Round,
+  requests: [Request],
+  request: Request,
+) {
+  require keeps_all(plan, round, requests), requests.has(request)
+  claim limits_waiting(plan, round, request)
+
+  prove every at in 0..round.stops.size, chance: Fraction {
+    if request.stops.has(at) and is_chance_of_waiting(chance, round, plan, at) {
+      is_low_enough(chance, request.limit, round.capacity, round.stops[at].odds)
+    }
+  } by {
+    if request.stops.has(at) and is_chance_of_waiting(chance, round, plan, at) {
+      one_stop_is_limited(plan, round, request.limit, at, chance)
+    }
+  }
+}
+
+proof fn one_stop_is_limited(plan: Plan, round: Round, limit: Chance, at: Int, chance: Fraction) {
+  require fits(plan, round), 0 <= at < round.stops.size
+  require is_chance_of_waiting(chance, round, plan, at)
+  require every held, refills in plan[at] {
+    refills or allows_straight(limit, round.capacity, round.stops[at].odds, held)
+  }
+
+  claim is_low_enough(chance, limit, round.capacity, round.stops[at].odds)
+
+  odds = round.stops[at].odds
+  most = max(limit.times * odds.total / limit.out_of, uncovered(odds.demands, round.capacity))
+  waiting.chance_is_within_worst_risk(chance, round, plan, at, most)
 }

@@ -95,6 +95,31 @@ proof fn waits_on_some_days(round: Round, plan: [List<Bool>], street: Int, at: I
   }
 }
 
+proof fn waits_within_worst_risk(
+  round: Round,
+  plan: [List<Bool>],
+  street: Int,
+  at: Int,
+  most: Int,
+) {
+  require fits(plan, round), 0 <= at <= street < round.stops.size
+  require are_up_to(waits_from(round, plan, street, street), most)
+  decreases street - at
+  claim are_up_to(waits_from(round, plan, street, at), most * all_days(round, street - 1, at))
+
+  demands = round.stops[at].odds.demands
+  if at < street {
+    waits_within_worst_risk(round, plan, street, at + 1, most)
+    onward = waits_from(round, plan, street, at + 1)
+    bound = most * all_days(round, street - 1, at + 1)
+    prove every held in 0..=round.capacity {
+      0 <= carried(round.capacity, demands, held, onward) <= round.stops[at].odds.total * bound
+    } by {
+      carried_is_bounded(round.capacity, demands, held, onward, bound)
+    }
+  }
+}
+
 spec fn are_up_to(weights: [Int], most: Int) -> Bool {
   every weight in weights { 0 <= weight <= most }
 }
