@@ -13,8 +13,10 @@ fn bands(choices: [Bool]) -> List<Band> {
 
   var found = List<Band>(), low = 0
   for held in 1..choices.size {
-    // The amounts below `low` are in finished bands, and those from `low` on share one choice.
+    // The amounts below `low` are in finished bands.
     invariant 0 <= low < held and tile(found, choices[..low])
+
+    // Those from `low` on share one choice.
     invariant every same in low..held { choices[same] == choices[low] }
 
     if choices[held] != choices[low] {

@@ -43,7 +43,6 @@ pub fn forced_refills(round: Round, requests: [Request], at: Size) -> List<Bool>
   odds = round.stops[at].odds
   var forced = List.filled(round.capacity + 1, false)
   for done, request in requests {
-    invariant forced.size == round.capacity + 1
     invariant every held, is_forced in forced {
       is_forced == must_refill(round, requests[..done], at, held)
     }
