@@ -1,7 +1,7 @@
 // Chooses when to refill early, working backward from the last stop.
 import ./distance { MeasuredPlan, Outlook, expected_distance, expected_from, expected_if, scale }
 import ./protection { keeps_all, must_refill }
-import ./round { Plan, Request, Round, Stop, fits, refill_when_empty }
+import ./round { Plan, Request, Round, Stop, fits }
 import ./tank { Capacity, Drums }
 
 // Whether a plan keeps the requests, and no other plan that keeps them is shorter.

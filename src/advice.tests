@@ -2,6 +2,7 @@ import ./model {
   RequestSketches, Sketch, average, compare, every_day, may_go_straight, numbered_plan, request_for,
   round_with, stop_with,
 }
+import ./round { refill_when_empty }
 
 // The choices before a second street, which is 5 from the first and has an emergency trip of 8.
 fn choices_for(demands: [(Int, Int)], early: Int) -> List<Bool> {

@@ -4,7 +4,7 @@ import ./advice { is_shortest }
 import ./card
 import ./distance { MeasuredPlan }
 import ./figures { Style }
-import ./granting { Decision, Verdict, is_advised }
+import ./granting { Verdict, is_advised }
 import ./protection
 import ./round { Demand, Plan, Round, fits, refill_when_empty }
 import ./waiting
