@@ -1,33 +1,37 @@
 # Notes
 
 ## Open questions about the spec
-None.
+- What should happen when a request for protection needs a refill with more left than `refill-up-to` allows? The ticket for that line doesn't say, and no card can do both. For now the request is NOT GRANTED, with the number that it needs, since that keeps rules 8 and 10. Letting protection override the line would break rule 10.
 
 ## Rules that must always hold
 1. Every street gets all the water that it asks for, even if that takes several trips.
 2. The tank never holds less than nothing, or more than its capacity.
-3. Whatever is requested, the advised plan is never longer, on average, than refilling only when empty. Nor is it longer than any other plan that keeps the granted requests.
+3. Whatever is requested, the advised plan is never longer, on average, than refilling only when empty. Nor is it longer than any other plan that keeps the granted requests, and keeps to `refill-up-to`.
 4. The expected distances and the chances of waiting are exact. They are rounded only to be printed, and a street that might wait is never shown as 0%.
 5. The card gives the driver exactly one instruction for each stop and amount left, and it's the advised plan's. So a driver who does just what it says drives that plan, also when a street takes exactly what's left.
 6. A round with a mistake in it, such as a missing distance or odds that don't add up, is refused. Nothing is guessed.
 7. A capacity is either from 1 to 100000 drums, or refused with its line before any planning begins.
 8. At each stop that a granted request covers, the chance of waiting is at most the limit, or a full tank's risk if that's greater. The risk of an amount is the chance that the stop wants more than that.
-9. Each column of the table comes from the plan that its heading names, and "With this card" from the card's.
+9. Each column of the table comes from the plan that its heading names, and "With this card" from the card's. So its figures are what a driver gets by following the card.
+10. The card never sends a driver to refill early with more left than `refill-up-to` allows, whatever is requested. That includes the full tank at the start.
 
 ## Other rules
 - "Refilling only when empty" refills on the way to the next street when exactly 0 drums are left, and otherwise only when a street wants more than the tank has.
 - The round begins with a full tank at the start, and ends there. The drive back counts in the distance.
 - One street's demand says nothing about another's.
-- Apart from the granted requests, the advice goes by distance alone. It may let a street wait more often than refilling only when empty would, and protecting one street may make another wait more often.
+- Apart from the granted requests and `refill-up-to`, the advice goes by distance alone. It may let a street wait more often than refilling only when empty would, and protecting one street may make another wait more often.
 - A plan keeps a request if it goes straight to a covered stop only when the risk of what's left is at most the limit, or no greater than a full tank's. That goes for each amount, so a request can cost something, or not be granted, even if the street's chance of waiting is already within its limit.
-- Requests are tried in the file's order. One is granted, whole, if the shortest plan that keeps it and those granted before it is no longer than refilling only when empty, by exact distances. One that isn't granted changes nothing, and the exit code is still 0.
+- Requests are tried in the file's order. One is granted, whole, if some plan keeps it, those granted before it and `refill-up-to`, and the shortest such plan is no longer than refilling only when empty, by exact distances. One that isn't granted changes nothing, and the exit code is still 0.
+- A request isn't granted if any line of the card would have to say REFILL above `refill-up-to`, even for an amount that the odds rule out. The way to the first stop never stands against a request, since the tank is then full.
+- "Without protection" keeps to `refill-up-to` too. "Refilling only when empty", and the trips for a street that has run the tank dry, don't depend on it.
+- `refill-up-to` takes whole drums from 0 to 100000, and changes nothing at or above the capacity. It's refused by its line if its number is missing, bad or above 100000, or if it's the second such line.
 - A request is refused by its line if its name is no stop, its limit is missing or bad, or it's the second for its street or the second `protect-all`.
 - A filling point that's no stop and has no distances is refused, even if it was listed on purpose.
 - A street that's also a filling point waits whenever it wants more than the tanker brought, since filling takes time.
 - If refilling and going straight are both allowed and equally long, the card says to refill only if the tank isn't full and the next street may want more than is left.
 - If two filling points are equally good, the one that's listed first is used.
 - The card may send an empty tanker straight on, if an emergency trip from the next street is shorter than a refill on the way.
-- The card says to refill even with a full tank, if the given distances make the way by a filling point shorter than the direct one.
+- The card says to refill even with a full tank, if the given distances make the way by a filling point shorter than the direct one, unless `refill-up-to` is below the capacity.
 - The card covers every amount from empty to full, even one that the odds rule out.
 - A street that takes exactly what's left doesn't wait. One that waits for several trips counts as waiting once.
 - Distances are rounded to the metre and chances to 0.1%, with a half going up. A chance that would round to 0% or 100% without being so is shown as `<0.1%` or `>99.9%`.
