@@ -3,6 +3,7 @@
 import big { Integer }
 import ./fraction { Fraction }
 import ./round { Chance, Demand, Odds, Plan, Refill, Request, Round, Stop }
+import ./tank { max_capacity }
 
 type Length = Int where 0 <= it <= 9
 type Amount = Int where 0 <= it <= 9
@@ -19,7 +20,8 @@ pub data StopSketch {
 }
 
 type StopSketches = List<StopSketch> where it.size <= 4
-pub data Sketch { capacity: SmallCapacity, stops: StopSketches, home: Length }
+type UpTo = Int where 0 <= it <= 4
+pub data Sketch { capacity: SmallCapacity, stops: StopSketches, home: Length, refill_up_to: UpTo? }
 
 type Sixths = Int where 0 <= it <= 6
 pub data RequestSketch { covers: [Bool; 4], limit: Sixths }
@@ -41,6 +43,7 @@ pub fn Sketch.round(self, requests: [RequestSketch] = []) -> Round {
     requests: requests.map(request => {
       request_for(positions.filter(at => request.covers[at]), request.limit, 6)
     }),
+    refill_up_to: @refill_up_to else max_capacity,
   }
 }
 
@@ -120,6 +123,25 @@ pub fn may_go_straight(round: Round, requests: [Request], at: Int, held: Int) ->
     compare(straight, ratio(request.limit.times, request.limit.out_of)) <= 0
       or compare(straight, risk(round.stops[at], round.capacity)) <= 0
   })
+}
+
+// Whether the dispatcher lets the card say REFILL. It has one line for the start, with a full tank.
+pub fn may_refill(round: Round, at: Int, held: Int) -> Bool {
+  if at == 0 and held < round.capacity { return true }
+  held <= round.refill_up_to
+}
+
+// Whether the requests and `refill-up-to` leave the driver something to do, whatever he has left.
+pub fn leaves_a_choice(round: Round, requests: [Request]) -> Bool {
+  for at in 0..round.stops.size {
+    for held in 0..=round.capacity {
+      if not may_refill(round, at, held) and not may_go_straight(round, requests, at, held) {
+        return false
+      }
+    }
+  }
+
+  true
 }
 
 pub fn average(days: [Day], measure: fn(Day) -> Int) -> Fraction {

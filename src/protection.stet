@@ -1,6 +1,6 @@
 // What a request for protection asks of a plan.
 import ./fraction { Fraction }
-import ./round { Chance, Odds, Plan, Request, Round, fits }
+import ./round { Chance, Odds, Plan, Request, Round, fits, is_too_full }
 import ./tank { Capacity, Drums }
 import ./waiting { is_chance_of_waiting, uncovered }
 
@@ -32,6 +32,39 @@ pub spec fn keeps_all(plan: [List<Bool>], round: Round, requests: [Request]) -> 
       if must_refill(round, requests, at, held) { plan[at][held] }
     }
   }
+}
+
+// Whether the requests never call for a refill that `refill-up-to` rules out.
+pub spec fn can_be_kept(round: Round, requests: [Request]) -> Bool {
+  every at in 0..round.stops.size {
+    every held in 0..=round.capacity {
+      not (must_refill(round, requests, at, held) and is_too_full(round, at, held))
+    }
+  }
+}
+
+// Whether `drums` is the least `refill-up-to` with which a request can be kept.
+pub spec fn needs_up_to(request: Request, round: Round, drums: Drums) -> Bool {
+  drums > 0
+    and can_be_kept(Round { ..round, refill_up_to: drums }, [request])
+    and not can_be_kept(Round { ..round, refill_up_to: drums - 1 }, [request])
+}
+
+// Returns the `refill-up-to` that a request needs, if the round's is too low for it.
+pub fn higher_up_to(round: Round, request: Request) -> Drums? {
+  claim (result is none) == can_be_kept(round, [request])
+  claim if result is some(drums) { needs_up_to(request, round, drums) }
+
+  // The first stop is reached with a full tank, which no request rules out.
+  var needed = round.refill_up_to
+  for at in 1..round.stops.size {
+    if not request.stops.has(at) { continue }
+    for held in needed + 1..round.capacity + 1 {
+      if forces_refill(request.limit, round.capacity, round.stops[at].odds, held) { needed = held }
+    }
+  }
+
+  if needed > round.refill_up_to { needed } else { none }
 }
 
 // Says, for each amount in the tank, whether the driver must refill on the way to stop `at`.

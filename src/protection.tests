@@ -1,4 +1,6 @@
-import ./model { RequestSketches, Sketch, may_go_straight, request_for, round_with, stop_with }
+import ./model {
+  RequestSketches, Sketch, leaves_a_choice, may_go_straight, request_for, round_with, stop_with,
+}
 
 // The forced refills before a lone stop, with a tank of 3. Each limit is a fraction.
 fn forced_for(demands: [(Int, Int)], limits: [(Int, Int)]) -> List<Bool> {
@@ -41,5 +43,35 @@ test "a refill is forced just where the model rules out going straight" (
     for held, is_forced in forced_refills(round, round.requests, at) {
       expect is_forced != may_go_straight(round, round.requests, at, held)
     }
+  }
+}
+
+// What a request for no waiting at some stops needs, with a tank of 9. They want 8, 3, 6 and 4.
+fn needed_for(stops: [Int], refill_up_to: Drums) -> Drums? {
+  round = round_with(9, [8, 3, 6, 4].map(drums => stop_with([(drums, 1)], 1, 1, 1)), 1)
+  higher_up_to(Round { ..round, refill_up_to }, request_for(stops, 0, 1))
+}
+
+test "a request needs `refill-up-to` to reach the most that it refills with, at any stop" {
+  expect needed_for([1], 1) == 2
+  expect needed_for([1], 2) is none
+  expect needed_for([1, 2, 3], each(0..5)) == 5
+  expect needed_for([1, 2, 3], each(5, 9, 100_000)) is none
+}
+
+test "the first stop needs no refill, since the tanker sets out full" {
+  expect needed_for([0], 0) is none
+  expect needed_for([0, 1], 0) == 2
+}
+
+test "a request needs the least `refill-up-to` that leaves the model a choice" (
+  sketch: Sketch,
+  requests: RequestSketches,
+) {
+  round = sketch.round(requests)
+  for request in round.requests {
+    var least = copy round
+    while not leaves_a_choice(least, [request]) { least.refill_up_to += 1 }
+    expect higher_up_to(round, request) == if least == round { none } else { least.refill_up_to }
   }
 }

@@ -1,5 +1,5 @@
 // A round as the planner sees it: the stops in order, each with the distances that matter to it.
-import ./tank { Capacity, Drums }
+import ./tank { Capacity, Drums, max_capacity }
 
 pub type Metres = Size
 
@@ -36,6 +36,7 @@ pub data Round {
   stops: List<Stop>,
   home: Metres,  // from the last stop back to the start
   requests: List<Request> = [],
+  refill_up_to: Drums = max_capacity,  // the most that may be left at an early refill
 }
 
 // `plan[at][held]` says whether a driver with `held` drums refills on the way to stop `at`.
@@ -44,6 +45,12 @@ pub type Plan = List<List<Bool>>
 // A plan fits a round if it has a choice for each stop and each amount that the tank can hold.
 pub spec fn fits(plan: [List<Bool>], round: Round) -> Bool {
   plan.size == round.stops.size and every choices in plan { choices.size == round.capacity + 1 }
+}
+
+// Whether `refill-up-to` rules out refilling on the way to stop `at` with `held` drums. The tanker
+// sets out full, so the card has no line for any other amount before the first stop.
+pub fn is_too_full(round: Round, at: Int, held: Int) -> Bool {
+  held > round.refill_up_to and (at > 0 or held == round.capacity)
 }
 
 // The plan that the advice is compared with.
