@@ -2,12 +2,14 @@
 import ./advice { advise, is_shortest, least_distance }
 import ./distance { MeasuredPlan, expected_distance, expected_from, is_scaled }
 import ./fraction { Fraction }
-import ./protection { keeps_all, limits_waiting }
+import ./protection { can_be_kept, keeps_all, limits_waiting, needs_up_to }
 import ./round { Plan, Request, Round, refill_when_empty }
+import ./tank { Drums }
 
 pub type Verdict =
   | granted(added: Fraction)       // metres more than with only the earlier granted requests
   | not_granted(excess: Fraction)  // metres more than refilling only when empty
+  | ruled_out(needed: Drums)       // not granted either, since it needs this `refill-up-to`
 
 pub data Decision {
   advised: MeasuredPlan,
@@ -27,6 +29,7 @@ spec fn granted_among(round: Round, count: Int) -> [Request] {
 
   request = round.requests.get(count - 1) else return []
   earlier = granted_among(round, count - 1)
+  if not can_be_kept(round, [request]) { return earlier }
   tried = earlier + [request]
   if least_distance(round, tried) <= usual_distance(round) { tried } else { earlier }
 }
@@ -42,10 +45,14 @@ pub spec fn Verdict.is_for(self, round: Round, at: Int) -> Bool {
   earlier = granted_among(round, at)
   tried = least_distance(round, earlier + [request])
   usual = usual_distance(round)
+  is_possible = can_be_kept(round, [request])
   match self {
-    :granted(added) =>
-      tried <= usual and is_scaled(added, round, tried - least_distance(round, earlier))
-    :not_granted(excess) => tried > usual and is_scaled(excess, round, tried - usual)
+    :granted(added) => is_possible
+      and tried <= usual
+      and is_scaled(added, round, tried - least_distance(round, earlier))
+    :not_granted(excess) =>
+      is_possible and tried > usual and is_scaled(excess, round, tried - usual)
+    :ruled_out(needed) => not is_possible and needs_up_to(request, round, needed)
   }
 }
 
@@ -85,6 +92,11 @@ pub fn decide(round: Round) -> Decision {
     invariant every earlier, verdict in verdicts { verdict.is_for(round, earlier) }
     invariant every earlier, verdict in verdicts {
       if verdict is :granted(_) { granted.has(round.requests[earlier]) }
+    }
+
+    if protection.higher_up_to(round, request) is some(needed) {
+      verdicts.push(:ruled_out(needed))
+      continue
     }
 
     tried = advise(round, copy granted + [request])

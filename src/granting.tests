@@ -22,6 +22,16 @@ test "a request that isn't granted leaves no mark, and later ones are still trie
   expect decision.advised == decision.unprotected
 }
 
+test "a request that `refill-up-to` rules out leaves no mark, and later ones are still tried" {
+  // Refills are free. The second street wants 3 on 1 day in 4, so with 2 left only a refill is
+  // safe.
+  stops = [stop_with([(1, 1)], 0, 0, 0), stop_with([(2, 3), (3, 1)], 0, 0, 4)]
+  requests = [request_for([1], 0, 1), request_for([1], 1, 4)]
+  decision = decide(Round { ..round_with(3, stops, 0), requests, refill_up_to: 1 })
+  expect decision.verdicts == [:ruled_out(2), :granted(ratio(0, 4))]
+  expect decision.advised == decision.unprotected
+}
+
 test "over every possible day, granted limits hold, and the card is no longer than the usual plan" (
   sketch: Sketch,
   requests: RequestSketches,

@@ -112,6 +112,8 @@ fn protection_section(round: Round, verdicts: [Verdict], style: Style) -> Text {
         figure = figures.difference(excess, style)
         section.add("{street}: NOT GRANTED, {figure} longer than refilling only when empty.\n")
       }
+      :ruled_out(needed) =>
+        section.add("{street}: NOT GRANTED, needs refill-up-to {needed} or more.\n")
     }
   }
 
