@@ -1,13 +1,18 @@
 // Chooses when to refill early, working backward from the last stop.
 import ./distance { MeasuredPlan, Outlook, expected_distance, expected_from, expected_if, scale }
-import ./protection { keeps_all, must_refill }
-import ./round { Plan, Request, Round, Stop, fits }
+import ./protection { can_be_kept, keeps_all, must_refill }
+import ./round { Plan, Request, Round, Stop, fits, is_too_full, keeps_up_to }
 import ./tank { Capacity, Drums }
 
-// Whether a plan keeps the requests, and no other plan that keeps them is shorter.
+// Whether a plan does all that the dispatcher asks.
+pub spec fn is_allowed(plan: [List<Bool>], round: Round, requests: [Request]) -> Bool {
+  keeps_all(plan, round, requests) and keeps_up_to(plan, round)
+}
+
+// Whether a plan is allowed, and no other that's allowed is shorter.
 pub spec fn is_shortest(plan: Plan, round: Round, requests: [Request]) -> Bool {
-  keeps_all(plan, round, requests) and every other: Plan {
-    if keeps_all(other, round, requests) {
+  is_allowed(plan, round, requests) and every other: Plan {
+    if is_allowed(other, round, requests) {
       none_longer(expected_from(round, plan, 0), expected_from(round, other, 0))
     }
   }
@@ -18,8 +23,10 @@ pub spec fn least_distance(round: Round, requests: [Request]) -> Int {
   least_from(round, requests, 0)[round.capacity]
 }
 
-// Returns the plan with the shortest expected distance, among those that keep the requests.
+// Returns the plan with the shortest expected distance, among those that keep the requests and
+// `refill-up-to`.
 pub fn advise(round: Round, requests: [Request]) -> MeasuredPlan {
+  proved require can_be_kept(round, requests)
   claim is_shortest(result.plan, round, requests)
   claim result.is_for(round)
   claim result.distance.numerator.value() == least_distance(round, requests)
@@ -32,31 +39,33 @@ pub fn advise(round: Round, requests: [Request]) -> MeasuredPlan {
     invariant every later in at..plan.size { are_best(plan[later], round, requests, later) }
 
     arrival = distance.on_arrival(round.capacity, stop, outlook)
-    plan[at] = choose(round.capacity, stop, protection.forced_refills(round, requests, at), arrival)
+    plan[at] = choose(round, at, protection.forced_refills(round, requests, at), arrival)
     outlook = distance.on_setting_out(round.capacity, stop, plan[at], arrival)
   }
 
   proof best_choices_reach_least(round, requests, plan, 0)
   proof distance.never_negative(round, plan, 0)
   prove every other: Plan {
-    if keeps_all(other, round, requests) {
+    if is_allowed(other, round, requests) {
       none_longer(least_from(round, requests, 0), expected_from(round, other, 0))
     }
   } by {
-    if keeps_all(other, round, requests) { no_plan_beats_least(round, requests, other, 0) }
+    if is_allowed(other, round, requests) { no_plan_beats_least(round, requests, other, 0) }
   }
 
   MeasuredPlan { plan, distance: outlook.metres(round.capacity) }
 }
 
-// Says, for each amount in the tank, whether to refill on the way to this stop.
-fn choose(capacity: Capacity, stop: Stop, forced: [Bool], arrival: Outlook) -> List<Bool> {
-  require forced.size == arrival.by_held.size == capacity + 1
-  claim result.size == capacity + 1
+// Says, for each amount in the tank, whether to refill on the way to stop `at`.
+fn choose(round: Round, at: Size, forced: [Bool], arrival: Outlook) -> List<Bool> {
+  require at < round.stops.size, forced.size == arrival.by_held.size == round.capacity + 1
+  claim result.size == round.capacity + 1
   claim every held, refills in result {
-    refilling = arrival.value_with_drive(stop.early.length, capacity)
-    straight = arrival.value_with_drive(stop.direct, held)
-    if forced[held] {
+    refilling = arrival.value_with_drive(round.stops[at].early.length, round.capacity)
+    straight = arrival.value_with_drive(round.stops[at].direct, held)
+    if is_too_full(round, at, held) {
+      not refills
+    } else if forced[held] {
       refills
     } else if refills {
       refilling <= straight
@@ -67,23 +76,31 @@ fn choose(capacity: Capacity, stop: Stop, forced: [Bool], arrival: Outlook) -> L
 
   // On a tie, a driver who may choose refills just if there's room, and the street may want more.
   claim every held, refills in result {
+    stop = round.stops[at]
     if not forced[held]
-        and arrival.value_with_drive(stop.early.length, capacity)
+        and not is_too_full(round, at, held)
+        and arrival.value_with_drive(stop.early.length, round.capacity)
           == arrival.value_with_drive(stop.direct, held) {
       refills
-        == (held < capacity
+        == (held < round.capacity
           and any demand in stop.odds.demands { demand.weight > 0 and demand.drums > held })
     }
   }
 
-  refilling = arrival.with_drive(stop.early.length, capacity)
+  stop = round.stops[at]
+  refilling = arrival.with_drive(stop.early.length, round.capacity)
   var choices = List<Bool>()
-  for held in 0..capacity + 1 {
+  for held in 0..round.capacity + 1 {
     invariant choices.size == held
+
+    if is_too_full(round, at, held) {
+      choices.push(false)
+      continue
+    }
 
     order = refilling.compare(arrival.with_drive(stop.direct, held))
     choices.push(
-      forced[held] or order < 0 or (order == 0 and refill_could_help(capacity, stop, held))
+      forced[held] or order < 0 or (order == 0 and refill_could_help(round.capacity, stop, held))
     )
   }
 
@@ -99,8 +116,8 @@ spec fn none_longer(these: [Int], those: [Int]) -> Bool {
   these.size == those.size and every held in 0..these.size { these[held] <= those[held] }
 }
 
-// The scaled distances from setting out for stop `at`, if the shortest choice that the requests
-// allow is always taken.
+// The scaled distances from setting out for stop `at`, if the shortest choice that's allowed is
+// always taken.
 spec fn least_from(round: Round, requests: [Request], at: Int) -> [Int] {
   decreases round.stops.size - at
   claim result.size == round.capacity + 1
@@ -111,7 +128,13 @@ spec fn least_from(round: Round, requests: [Request], at: Int) -> [Int] {
   amounts.map(held => {
     refilling = expected_if(true, round, at, onward, held)
     straight = expected_if(false, round, at, onward, held)
-    if must_refill(round, requests, at, held) { refilling } else { min(refilling, straight) }
+    if is_too_full(round, at, held) {
+      straight
+    } else if must_refill(round, requests, at, held) {
+      refilling
+    } else {
+      min(refilling, straight)
+    }
   })
 }
 
@@ -120,6 +143,7 @@ spec fn are_best(choices: [Bool], round: Round, requests: [Request], at: Int) ->
     and choices.size == round.capacity + 1
     and every held, refills in choices {
       (refills or not must_refill(round, requests, at, held))
+        and not (refills and is_too_full(round, at, held))
         and expected_if(refills, round, at, least_from(round, requests, at + 1), held)
           == least_from(round, requests, at)[held]
     }
@@ -135,7 +159,7 @@ proof fn best_choices_reach_least(round: Round, requests: [Request], plan: [List
 }
 
 proof fn no_plan_beats_least(round: Round, requests: [Request], plan: [List<Bool>], at: Int) {
-  require keeps_all(plan, round, requests), 0 <= at <= round.stops.size
+  require is_allowed(plan, round, requests), 0 <= at <= round.stops.size
   decreases round.stops.size - at
   claim none_longer(least_from(round, requests, at), expected_from(round, plan, at))
 
@@ -182,7 +206,7 @@ pub spec fn has_no_nearer_points(other: Round, round: Round) -> Bool {
 // Each drive's filling point is picked for that drive alone. This says that a farther one never
 // pays, whatever the plan.
 pub proof fn farther_points_never_pay(round: Round, requests: [Request], other: Round, plan: Plan) {
-  require has_no_nearer_points(other, round), keeps_all(plan, round, requests)
+  require has_no_nearer_points(other, round), is_allowed(plan, round, requests)
   claim expected_distance(round, advise(round, requests).plan)
     .is_at_most(expected_distance(other, plan))
 

@@ -1,6 +1,6 @@
 import ./model {
-  RequestSketches, Sketch, average, compare, every_day, may_go_straight, numbered_plan, request_for,
-  round_with, stop_with,
+  RequestSketches, Sketch, average, compare, every_day, leaves_a_choice, may_go_straight,
+  may_refill, numbered_plan, request_for, round_with, stop_with,
 }
 import ./round { refill_when_empty }
 
@@ -42,10 +42,41 @@ test "protecting a street can move the refill to an earlier leg" {
     == [[true, true, true, false], [true, true, false, false]]
 }
 
-// The same plan, with a refill wherever the requests rule out going straight.
+test "with more left than `refill-up-to`, goes straight even if a refill is shorter or as short" {
+  stop = stop_with([(3, 1)], 5, each(1, 5 + 8), 8)
+  round = Round { ..round_with(3, [stop, stop], 1), refill_up_to: 1 }
+  plan = advise(round, []).plan
+  expect not plan[0][3]
+  expect plan[1] == [true, true, false, false]
+}
+
+test "a `refill-up-to` at or above the capacity changes nothing, and one below stops a full tank" {
+  shortcut = stop_with([(1, 1)], 5, 1, 8)
+  round = round_with(3, [shortcut, shortcut], 1)
+  expect advise(round, []).plan[0][3]
+  expect advise(Round { ..round, refill_up_to: each(3, 4) }, []) == advise(round, [])
+  expect not advise(Round { ..round, refill_up_to: 2 }, []).plan[0][3]
+}
+
+test "`refill-up-to` can move the refill to an earlier leg" {
+  // The first street leaves 1 drum. Going straight on leaves 3 after an emergency trip of 1, and
+  // the cheap refill that the third street then needs is ruled out. Refilling now, for 3, leaves
+  // just 2.
+  stops = [
+    stop_with([(4, 1)], 5, 6, 2),
+    stop_with([(3, 1)], 5, 8, 1),
+    stop_with([(5, 1)], 5, 6, 50),
+  ]
+  round = round_with(5, stops, 1)
+  expect not advise(round, []).plan[1][1]
+  expect advise(Round { ..round, refill_up_to: 2 }, []).plan[1][1]
+}
+
+// The same plan, with the other choice wherever the requests or `refill-up-to` rule one out.
 fn made_to_keep(plan: Plan, round: Round, requests: [Request]) -> Plan {
   List.filled_by(plan.size, at => List.filled_by(plan[at].size, held => {
-    plan[at][held] or not may_go_straight(round, requests, at, held)
+    (plan[at][held] and may_refill(round, at, held))
+      or not may_go_straight(round, requests, at, held)
   }))
 }
 
@@ -55,7 +86,8 @@ test "over every possible day, no other plan drives less" (
   number: u32,
 ) {
   round = sketch.round(asked)
-  requests = each(List<Request>(), round.requests)
+  requests =
+    each(List<Request>(), round.requests.filter(request => leaves_a_choice(round, [request])))
   measured = advise(round, requests)
   plan = measured.plan
   expect plan == made_to_keep(plan, round, requests)

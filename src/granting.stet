@@ -1,8 +1,8 @@
 // Decides which requests to grant. Protection is paid for out of what the card saves.
-import ./advice { advise, is_shortest, least_distance }
+import ./advice { advise, is_allowed, is_shortest, least_distance }
 import ./distance { MeasuredPlan, expected_distance, expected_from, is_scaled }
 import ./fraction { Fraction }
-import ./protection { can_be_kept, keeps_all, limits_waiting, needs_up_to }
+import ./protection { can_be_kept, limits_waiting, needs_up_to }
 import ./round { Plan, Request, Round, refill_when_empty }
 import ./tank { Drums }
 
@@ -34,7 +34,7 @@ spec fn granted_among(round: Round, count: Int) -> [Request] {
   if least_distance(round, tried) <= usual_distance(round) { tried } else { earlier }
 }
 
-// Whether a plan is the shortest that keeps the granted requests.
+// Whether a plan is the shortest that keeps the granted requests and `refill-up-to`.
 pub spec fn is_advised(plan: Plan, round: Round) -> Bool {
   is_shortest(plan, round, granted_among(round, round.requests.size))
 }
@@ -104,7 +104,7 @@ pub fn decide(round: Round) -> Decision {
       verdicts.push(:not_granted(tried.distance.minus(usual.distance)))
     } else {
       // The new plan keeps the earlier requests too, so it can't be shorter than their best.
-      prove keeps_all(tried.plan, round, granted)
+      prove is_allowed(tried.plan, round, granted)
       verdicts.push(:granted(tried.distance.minus(advised.distance)))
       granted.push(request)
       advised = tried

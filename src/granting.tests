@@ -1,6 +1,6 @@
 import ./model {
-  RequestSketches, Sketch, average, compare, every_day, ratio, request_for, risk, round_with,
-  stop_with,
+  RequestSketches, Sketch, average, compare, every_day, may_refill, ratio, request_for, risk,
+  round_with, stop_with,
 }
 
 test "a request that uses up all the saving is granted, and each adds to those before it" {
@@ -41,6 +41,13 @@ test "over every possible day, granted limits hold, and the card is no longer th
   days = every_day(round, decision.advised.plan)
   usual_days = every_day(round, refill_when_empty(round))
   expect compare(average(days, day => day.metres), average(usual_days, day => day.metres)) <= 0
+
+  // Whatever was granted, neither plan sends a well-filled tanker for water.
+  for plan in [decision.advised.plan, decision.unprotected.plan] {
+    for at, choices in plan {
+      for held, refills in choices { expect may_refill(round, at, held) or not refills }
+    }
+  }
 
   for position, request in round.requests {
     if decision.verdicts[position] is not :granted(_) { continue }
