@@ -19,9 +19,11 @@ import ./round_file
 //   distance Depot <-> Luz Road: 1.2
 //   protect Luz Road: 0%
 //   protect-all 25%
+//   refill-up-to 6
 //
-// The last two are optional. They ask for a limit on the chance that one street, or each street,
-// waits for a refill.
+// The last three are optional. `protect` and `protect-all` ask for a limit on the chance that one
+// street, or each street, waits for a refill. With `refill-up-to`, the card says to refill early
+// only where that many drums or fewer are left.
 data Options {
   file: cli.FileOrDash,
   exact: Bool,  // print distances and chances as exact fractions

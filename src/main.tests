@@ -592,6 +592,12 @@ test "the help shows how to ask for protection" with scenarios {
   })
 }
 
+test "the help shows `refill-up-to`" with scenarios {
+  with_tool(() => {
+    expect run_command("--help").stdout.lines().has("refill-up-to 6")
+  })
+}
+
 test "lost output exits with 3, on any command line that prints" with scenarios {
   words = ["", "round", "bad", "none", "--exact", "--help", "-h", "--version"]
   command = "{each(words)} {each(words)}".trim()

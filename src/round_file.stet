@@ -5,7 +5,7 @@ import ./mistake { Mistake }
 import ./odds
 import ./roads { Place, RoadLength, Roads }
 import ./round { Chance, Odds, Request, Round, Stop }
-import ./tank { Capacity, max_capacity }
+import ./tank { Capacity, Drums, max_capacity }
 
 type Kilometres = Decimal(3)
 
@@ -32,6 +32,7 @@ type Draft {
   stops: List<StopLine> = [],
   distances: List<DistanceLine> = [],
   requests: List<RequestLine> = [],
+  refill_up_to: Drums? = none,
 }
 
 pub fn parse(text: Str) -> Round {
@@ -85,8 +86,12 @@ fn Draft.add_line(edit self, number: Int, line: Str) {
     "distance" => @distances.push(parse_distance(number, rest))
     "protect" => @add_request(parse_protect(number, rest))
     "protect-all" => @add_request(parse_protect_all(number, rest))
+    "refill-up-to" => {
+      if @refill_up_to is not none { fail Mistake { message: "`refill-up-to` is given twice" } }
+      @refill_up_to = parse_refill_up_to(rest)
+    }
     else => {
-      keywords = "capacity, start, fill, stop, distance, protect or protect-all"
+      keywords = "capacity, start, fill, stop, distance, protect, protect-all or refill-up-to"
       fail Mistake { message: "expected {keywords}, but found `{keyword}`" }
     }
   }
@@ -109,6 +114,15 @@ fn parse_capacity(text: Str) -> Capacity {
 
   Capacity.of(odds.parse_drums(text))
     else fail Mistake { message: "the tank has to hold at least 1 drum" }
+}
+
+fn parse_refill_up_to(text: Str) -> Drums {
+  if text.words().count() != 1 { fail expected("refill-up-to DRUMS") }
+  if text.parse_size_clamped() is some(drums) and drums > max_capacity {
+    fail Mistake { message: "`refill-up-to` can be at most {max_capacity} drums" }
+  }
+
+  odds.parse_drums(text)
 }
 
 fn parse_place(text: Str) -> Place {
@@ -234,6 +248,7 @@ spec fn Draft.describes(self, round: Round, roads: Roads) -> Bool {
   start = @start else return false
   last = @stops.last() else return false
   round.capacity == @capacity
+    and round.refill_up_to == (@refill_up_to else max_capacity)
     and round.start == start.name
     and round.home == roads.given(last.place, start)
     and round.requests.size == @requests.size
@@ -260,7 +275,15 @@ fn Draft.round(self) -> Round {
     locate(@stops[at], previous, roads, @filling_points)
   })
 
-  Round { capacity, start: start.name, stops, home: roads.direct(last.place, start), requests }
+  Round {
+    capacity,
+    start: start.name,
+    stops,
+    home: roads.direct(last.place, start),
+    requests,
+    // No tank holds more, so that rules nothing out.
+    refill_up_to: @refill_up_to else max_capacity,
+  }
 }
 
 // Whether a stop has its line's odds, the given distance, and the best filling point for each

@@ -111,7 +111,7 @@ test "a street may be visited twice, and may be a filling point" {
 
 test "a wrong line is refused by its number" {
   expect refusal_of_line("tank 4")
-    == "expected capacity, start, fill, stop, distance, protect or protect-all, but found `tank`"
+    == "expected capacity, start, fill, stop, distance, protect, protect-all or refill-up-to, but found `tank`"
   expect refusal_of_line("capacity 4") == "the capacity is given twice"
   expect refusal_of_line("start Lake") == "the start is given twice"
   expect refusal_of_line("fill") == "a place needs a name"
@@ -207,6 +207,32 @@ test "a request that's given twice is refused at the second, even with the same 
   expect refusal("{asked}\nprotect-all 5%") == (16, "`protect-all` is given twice")
 }
 
+test "`refill-up-to` is read from 0 to 100000, wherever it is in the file" {
+  drums = each(0, 3, 4, 5, 100_000)
+  line = each("refill-up-to {drums}", " REFILL-Up-To \t000{drums} ")
+  expect parse(each("{line}\n{sample}", "{sample}\n{line}"))
+    == Round { ..parse(sample), refill_up_to: drums }
+}
+
+test "a wrong `refill-up-to` is refused by its line number" {
+  for rest in ["", "6 drums", "6 # at most"] {
+    expect refusal_of_line("refill-up-to {rest}") == "expected `refill-up-to DRUMS`"
+  }
+
+  for word in ["2.5", "-1", "+1", "1e1", "six", "50%"] {
+    expect refusal_of_line("refill-up-to {word}") == "`{word}` isn't a whole number of drums"
+  }
+
+  for digits in ["100001", "18446744073709551617", "9".repeat(10_000)] {
+    expect refusal_of_line("refill-up-to {digits}") == "`refill-up-to` can be at most 100000 drums"
+  }
+}
+
+test "a second `refill-up-to` is refused, even if it's the same or the first changes nothing" {
+  expect refusal("refill-up-to {each(0, 4, 100_000)}\n{sample}\nrefill-up-to 4")
+    == (14, "`refill-up-to` is given twice")
+}
+
 test "what's missing is named, and never guessed" {
   expect refusal("") == (none, "there's no `capacity` line")
   expect refusal_without("start") == "there's no `start` line"
@@ -256,7 +282,7 @@ test "a round is refused if any one use of a name is misspelled" (
 }
 
 test "a damaged file is read or refused, and never panics" (at: u16, cut: u8, inserted: Text) {
-  text = sample + each("", "\nprotect First St: 12.5%\nprotect-all 1/3")
+  text = sample + each("", "\nprotect First St: 12.5%\nprotect-all 1/3\nrefill-up-to 2")
   from = Int(at) % text.size
   _ = refusal(text[..from] + inserted + text[min(from + Int(cut), text.size)..])
 }
