@@ -575,6 +575,277 @@ test "a mistake in a request exits with 1, by its line" with scenarios {
   })
 }
 
+// The lake is almost on the way, so with 9 drums left a refill saves 120 metres.
+const lake_round = """
+  capacity 10
+  start Depot
+  fill Lake
+  stop Temple Street: 1 at 25%, 4 at 25%, 8 at 50%
+  stop Market Lane: 3 at 50%, 7 at 40%, 10 at 10%
+  distance Depot <-> Temple Street: 2
+  distance Temple Street <-> Market Lane: 2
+  distance Market Lane <-> Depot: 3
+  distance Lake <-> Temple Street: 1
+  distance Lake <-> Market Lane: 1.1
+  """
+
+test "a tanker with more than `refill-up-to` goes straight" with scenarios {
+  round = "{lake_round}\nrefill-up-to 6"
+  with_tool(() => {
+    expect run_command("-", input: round) == CommandResult {
+      stdout: """
+        DRIVER'S CARD
+
+        Start at Depot with a full tank of 10 drums.
+        Go straight to Temple Street.
+
+        1. Temple Street
+           If you run dry before the street is served, refill at Lake and come back.
+           0 to 6 drums left:   REFILL at Lake, then go to Market Lane.
+           7 to 10 drums left:  Go straight to Market Lane.
+
+        2. Market Lane
+           If you run dry before the street is served, refill at Lake and come back.
+           When the street is served, return to Depot.
+
+        WHAT TO EXPECT                  With this card  Refilling only when empty
+
+        Expected distance                     7.130 km                   8.430 km
+
+        Chance of waiting for a refill
+        1. Temple Street                            0%                         0%
+        2. Market Lane                            2.5%                      65.0%
+
+        """,
+    }
+  })
+}
+
+test "`refill-up-to` changes the choice at an earlier stop" with scenarios {
+  round = """
+    refill-up-to 2
+    capacity 6
+    start Depot
+    fill Lake
+    stop Temple Street: 3 at 50%, 4 at 50%
+    stop Market Lane: 3 at 100%
+    stop School Road: 5 at 50%, 6 at 50%
+    distance Depot <-> Temple Street: 2
+    distance Temple Street <-> Market Lane: 1
+    distance Market Lane <-> School Road: 2
+    distance School Road <-> Depot: 3
+    distance Lake <-> Temple Street: 1.1
+    distance Lake <-> Market Lane: 1.2
+    distance Lake <-> School Road: 2.4
+    """
+
+  with_tool(() => {
+    expect run_command("--exact -", input: round) == CommandResult {
+      stdout: """
+        DRIVER'S CARD
+
+        Start at Depot with a full tank of 6 drums.
+        Go straight to Temple Street.
+
+        1. Temple Street
+           If you run dry before the street is served, refill at Lake and come back.
+           0 to 1 drums left:  REFILL at Lake, then go to Market Lane.
+           2 to 6 drums left:  Go straight to Market Lane.
+
+        2. Market Lane
+           If you run dry before the street is served, refill at Lake and come back.
+           0 to 2 drums left:  REFILL at Lake, then go to School Road.
+           3 to 6 drums left:  Go straight to School Road.
+
+        3. School Road
+           If you run dry before the street is served, refill at Lake and come back.
+           When the street is served, return to Depot.
+
+        WHAT TO EXPECT                  With this card  Refilling only when empty
+
+        Expected distance                      56/5 km                    56/5 km
+
+        Chance of waiting for a refill
+        1. Temple Street                             0                          0
+        2. Market Lane                             1/2                        1/2
+        3. School Road                             1/4                        1/4
+
+        """,
+    }
+  })
+}
+
+test "`refill-up-to` keeps the full tank at the start from a shorter way" with scenarios {
+  round = """
+    capacity 6
+    start Depot
+    fill Lake
+    stop Temple Street: 2 at 50%, 6 at 50%
+    stop Market Lane: 5 at 100%
+    distance Depot <-> Temple Street: 3
+    distance Depot <-> Lake: 1.5
+    distance Temple Street <-> Market Lane: 2
+    distance Market Lane <-> Depot: 3
+    distance Lake <-> Temple Street: 1
+    distance Lake <-> Market Lane: 1.5
+    refill-up-to 0
+    """
+
+  with_tool(() => {
+    expect run_command("-", input: round) == CommandResult {
+      stdout: """
+        DRIVER'S CARD
+
+        Start at Depot with a full tank of 6 drums.
+        Go straight to Temple Street.
+
+        1. Temple Street
+           If you run dry before the street is served, refill at Lake and come back.
+           0 drums left:       REFILL at Lake, then go to Market Lane.
+           1 to 6 drums left:  Go straight to Market Lane.
+
+        2. Market Lane
+           If you run dry before the street is served, refill at Lake and come back.
+           When the street is served, return to Depot.
+
+        WHAT TO EXPECT                  With this card  Refilling only when empty
+
+        Expected distance                     9.750 km                   9.750 km
+
+        Chance of waiting for a refill
+        1. Temple Street                            0%                         0%
+        2. Market Lane                           50.0%                      50.0%
+
+        """,
+    }
+  })
+}
+
+test "the largest `refill-up-to` changes nothing" with scenarios {
+  round = "{lake_round}\nREFILL-UP-TO  100000"
+  with_tool(() => {
+    expect run_command("-", input: round) == CommandResult {
+      stdout: """
+        DRIVER'S CARD
+
+        Start at Depot with a full tank of 10 drums.
+        Go straight to Temple Street.
+
+        1. Temple Street
+           If you run dry before the street is served, refill at Lake and come back.
+           0 to 9 drums left:  REFILL at Lake, then go to Market Lane.
+           10 drums left:      Go straight to Market Lane.
+
+        2. Market Lane
+           If you run dry before the street is served, refill at Lake and come back.
+           When the street is served, return to Depot.
+
+        WHAT TO EXPECT                  With this card  Refilling only when empty
+
+        Expected distance                     7.100 km                   8.430 km
+
+        Chance of waiting for a refill
+        1. Temple Street                            0%                         0%
+        2. Market Lane                              0%                      65.0%
+
+        """,
+    }
+  })
+}
+
+test "the plans with and without protection both keep to `refill-up-to`" with scenarios {
+  round = """
+    capacity 10
+    start Depot
+    fill Lake
+    stop Temple Street: 1 at 25%, 4 at 25%, 8 at 50%
+    stop Market Lane: 3 at 50%, 7 at 40%, 10 at 10%
+    stop Clinic Lane: 1 at 90%, 3 at 10%
+    distance Depot <-> Temple Street: 2
+    distance Temple Street <-> Market Lane: 2
+    distance Market Lane <-> Clinic Lane: 0.5
+    distance Clinic Lane <-> Depot: 3
+    distance Lake <-> Temple Street: 1
+    distance Lake <-> Market Lane: 1.1
+    distance Lake <-> Clinic Lane: 1.2
+    refill-up-to 5
+    protect Clinic Lane: 0%
+    """
+
+  with_tool(() => {
+    expect run_command("-", input: round) == CommandResult {
+      stdout: """
+        DRIVER'S CARD
+
+        Start at Depot with a full tank of 10 drums.
+        Go straight to Temple Street.
+
+        1. Temple Street
+           If you run dry before the street is served, refill at Lake and come back.
+           0 to 5 drums left:   REFILL at Lake, then go to Market Lane.
+           6 to 10 drums left:  Go straight to Market Lane.
+
+        2. Market Lane
+           If you run dry before the street is served, refill at Lake and come back.
+           0 to 2 drums left:   REFILL at Lake, then go to Clinic Lane.
+           3 to 10 drums left:  Go straight to Clinic Lane.
+
+        3. Clinic Lane
+           If you run dry before the street is served, refill at Lake and come back.
+           When the street is served, return to Depot.
+
+        WHAT TO EXPECT                  With this card  Without protection  Refilling only when empty
+
+        Expected distance                     8.150 km            7.994 km                   8.966 km
+
+        Chance of waiting for a refill
+        1. Temple Street                            0%                  0%                         0%
+        2. Market Lane                           15.0%               15.0%                      65.0%
+        3. Clinic Lane                              0%                1.0%                       1.5%
+
+        PROTECTION
+        Clinic Lane: granted, adds 0.156 km.
+
+        """,
+    }
+  })
+}
+
+test "a request is granted only if `refill-up-to` allows the refills that it needs" with scenarios {
+  // Market Lane may want all 10 drums. Temple Street may want 8, but is reached with a full tank.
+  requests = "protect Market Lane: 0%\nprotect Temple Street: 0%\nprotect-all 50%"
+  with_tool(() => {
+    output = run_command("-", input: "{lake_round}\n{requests}\nrefill-up-to 6")
+    expect output.exit_code == 0
+    expect output.stdout.contains("7 to 10 drums left:  Go straight to Market Lane.")
+    expect output.stdout.ends_with("""
+      2. Market Lane                            2.5%                2.5%                      65.0%
+
+      PROTECTION
+      Market Lane: NOT GRANTED, needs refill-up-to 9 or more.
+      Temple Street: granted, adds 0.000 km.
+      Every street: granted, adds 0.000 km.
+
+      """)
+
+    expect run_command("-", input: "{lake_round}\n{requests}\nrefill-up-to 9").stdout
+      .contains("Market Lane: granted")
+  })
+}
+
+test "a mistake in `refill-up-to` exits with 1, by its line" with scenarios {
+  (round, message) = each(
+    ("{lake_round}\nrefill-up-to 2.5", "line 11: `2.5` isn't a whole number of drums"),
+    ("{lake_round}\nrefill-up-to 100001", "line 11: `refill-up-to` can be at most 100000 drums"),
+    ("refill-up-to 4\n{lake_round}\nrefill-up-to 4", "line 12: `refill-up-to` is given twice"),
+  )
+
+  with_tool(() => {
+    expect run_command("-", input: round)
+      == CommandResult { exit_code: 1, stderr: "refill: -: {message}\n" }
+  })
+}
+
 test "a missing file or a wrong command line exits with 2" with scenarios {
   with_tool(() => {
     expect run_command("none")
