@@ -2,12 +2,14 @@
 """Checks the built program on random rounds, from the file to the printed figures.
 
 It follows the printed card as a driver would, and compares that with the best that a driver can
-do within the granted requests. A round that lacks a distance which it needs has to be refused.
+do within the granted requests and `refill-up-to`. A round that lacks a distance which it needs has
+to be refused.
 """
 import collections
 import functools
 import itertools
 import math
+import multiprocessing
 import os
 import random
 import re
@@ -23,6 +25,7 @@ class Round:
         self.km = km | {(place, place): 0 for place in points + stops}
         self.legs = list(zip(["Depot"] + stops, stops))
         self.requests = []  # Each is a street, or None for every street, and a limit.
+        self.up_to = None
 
     def text(self, rng):
         """Writes the file. Only the points, the stops and the requests are kept in order."""
@@ -32,6 +35,8 @@ class Round:
             entries = (f"{drums} at {p.numerator}/{p.denominator}" for drums, p in odds.items())
             stops.append(f"stop {stop}: {', '.join(entries)}")
         others = [f"capacity {self.capacity}"]
+        if self.up_to is not None:
+            others.append(f"refill-up-to {self.up_to}")
         for (a, b), km in self.km.items():
             is_two_way = self.km.get((b, a)) == km
             if a < b or not is_two_way:
@@ -113,12 +118,20 @@ class Round:
     def may_go_straight(self, requests, at, held):
         return self.risk(at, held) <= self.most_risk(requests, at)
 
+    def may_refill(self, held):
+        return self.up_to is None or held <= self.up_to
+
+    def card_lines(self):
+        """Returns each stop and amount that the card has an instruction for."""
+        later = itertools.product(range(1, len(self.stops)), range(self.capacity + 1))
+        return [(0, self.capacity), *later]
+
     @functools.cache
     def least(self, requests, at, held):
         """The least expected distance from here on, for a driver who may use any filling point."""
         if at == len(self.stops):
             return self.km[self.stops[-1], "Depot"]
-        choices = self.usable_points(*self.legs[at])
+        choices = self.usable_points(*self.legs[at]) if self.may_refill(held) else []
         if self.may_go_straight(requests, at, held):
             choices.append(None)
         return min(self.least_by(requests, point, at, held) for point in choices)
@@ -140,21 +153,28 @@ class Round:
         return self.least_by(requests, None, at, held) - self.least_by(requests, point, at, held)
 
     def should_refill(self, requests, at, held):
+        if not self.may_refill(held):
+            return False
         if not self.may_go_straight(requests, at, held):
             return True
         saving = self.saving(requests, at, held)
         return saving > 0 or (saving == 0 and held < self.capacity and self.risk(at, held) > 0)
 
     def grant(self, usual_km):
-        """Returns the granted requests, and for each request, whether it's one and its figure."""
+        """Returns the granted requests, and for each request, its verdict and its figure."""
         granted, verdicts = (), []
         for request in self.requests:
+            lines = self.card_lines()
+            forced = [n for at, n in lines if not self.may_go_straight([request], at, n)]
+            if not all(map(self.may_refill, forced)):
+                verdicts.append(("ruled out", max(forced)))
+                continue
             km = self.least((*granted, request), 0, self.capacity)
             if km <= usual_km:
-                verdicts.append((True, km - self.least(granted, 0, self.capacity)))
+                verdicts.append(("granted", km - self.least(granted, 0, self.capacity)))
                 granted += (request,)
             else:
-                verdicts.append((False, km - usual_km))
+                verdicts.append(("too long", km - usual_km))
         return granted, verdicts
 
 
@@ -217,6 +237,19 @@ def varied_protected_round(rng):
     return with_requests(varied_round(rng), rng)
 
 
+def with_up_to(case, rng):
+    case.up_to = rng.randint(0, case.capacity + 1)
+    return case
+
+
+def small_round_with_up_to(rng):
+    return with_up_to((small_round if rng.random() < 0.25 else small_protected_round)(rng), rng)
+
+
+def varied_round_with_up_to(rng):
+    return with_up_to((varied_round if rng.random() < 0.25 else varied_protected_round)(rng), rng)
+
+
 def read_card(output, case):
     """Returns where to refill early and in an emergency. Every amount needs just one line."""
     _, opening, *parts = output.split("\n\nWHAT TO EXPECT")[0].split("\n\n")
@@ -274,11 +307,15 @@ def rounded(distance, *waits):
 
 def protection_section(case, verdicts, style):
     lines = []
-    for (street, limit), (is_granted, km) in zip(case.requests, verdicts):
-        name, [figure] = street or "Every street", style(km)
-        if km != 0 and figure == "0.000 km":
+    for (street, limit), (verdict, amount) in zip(case.requests, verdicts):
+        name = street or "Every street"
+        if verdict == "ruled out":
+            lines.append(f"{name}: NOT GRANTED, needs refill-up-to {amount} or more.\n")
+            continue
+        [figure] = style(amount)
+        if amount != 0 and figure == "0.000 km":
             figure = "<0.001 km"
-        if not is_granted:
+        if verdict == "too long":
             lines.append(f"{name}: NOT GRANTED, {figure} longer than refilling only when empty.\n")
             continue
         lines.append(f"{name}: granted, adds {figure}.\n")
@@ -305,6 +342,8 @@ def check(case, text):
     exact_output, rounded_output = (output for _, output, _ in runs)
     early, emergency = read_card(exact_output, case)
     assert read_card(rounded_output, case) == (early, emergency)
+
+    assert all(case.may_refill(held) for (_, held), point in early.items() if point)
 
     on_the_way = [case.best_points(*leg)[0] for leg in case.legs]
     nearest = [case.best_points(stop, stop)[0] for stop in case.stops]
@@ -336,10 +375,15 @@ def check(case, text):
     assert all(waits <= case.most_risk(granted, at) for at, waits in enumerate(advised[1:]))
     assert advised[0] == case.least(granted, 0, case.capacity) <= usual[0]
     if len(early) <= 9:
-        allowed = ({True, not case.may_go_straight(granted, at, held)} for at, held in early)
+        allowed = (
+            {case.may_refill(held), not case.may_go_straight(granted, at, held)}
+            for at, held in early
+        )
         assert min(refilling(choices)[0] for choices in itertools.product(*allowed)) == advised[0]
 
     places = set(case.points + case.stops)
+    too_full = [(at, held) for at, held in early if not case.may_refill(held)]
+    held_back = [at for at, held in too_full if case.saving(granted, at, held) > 0]
     kinds = {
         "a distance left out": len(case.km) < len(places) ** 2,
         "a point that a leg can't use": any(
@@ -360,26 +404,46 @@ def check(case, text):
         "a grant after a refusal": re.search("NOT GRANTED.*granted", rounded_output, re.DOTALL),
         "a difference below a metre": "<0.001 km" in rounded_output,
         "a stop that's over its limit": "over the limit" in rounded_output,
+        "a shorter way that's ruled out at the start": 0 in held_back,
+        "a shorter way that's ruled out later": any(at > 0 for at in held_back),
+        "protection that costs something within refill-up-to": (
+            held_back and unprotected[0] < advised[0]
+        ),
+        "a request that refill-up-to rules out": "needs refill-up-to" in rounded_output,
+        "a grant after such a request": re.search("needs.*granted", rounded_output, re.DOTALL),
     }
     return {kind for kind, is_covered in kinds.items() if is_covered}
 
 
-covered = collections.Counter()
-for make_round, count in [
-    (small_round, 150),
-    (varied_round, 500),
-    (small_protected_round, 400),
-    (varied_protected_round, 900),
-]:
-    for seed in range(count):
-        rng = random.Random(seed)
-        case = make_round(rng)
-        text = case.text(rng)
-        try:
-            covered.update(check(case, text))
-        except Exception:
-            print(f"{make_round.__name__}, seed {seed}:", text, *run(text, "--exact"), sep="\n")
-            raise
+def check_seed(make_round, seed):
+    rng = random.Random(seed)
+    case = make_round(rng)
+    text = case.text(rng)
+    try:
+        return check(case, text)
+    except Exception:
+        output = run(text, "--exact")
+        print(f"{make_round.__name__}, seed {seed}:", text, *output, sep="\n", flush=True)
+        raise
 
-# A change to how rounds are drawn mustn't quietly stop reaching one of the 18 kinds.
-assert len(covered) == 18 and min(covered.values()) >= 20, covered
+
+def main():
+    covered = collections.Counter()
+    with multiprocessing.Pool(4) as pool:
+        for make_round, count in [
+            (small_round, 150),
+            (varied_round, 500),
+            (small_protected_round, 400),
+            (varied_protected_round, 900),
+            (small_round_with_up_to, 400),
+            (varied_round_with_up_to, 1200),
+        ]:
+            for kinds in pool.imap(functools.partial(check_seed, make_round), range(count)):
+                covered.update(kinds)
+
+    # A change to how rounds are drawn mustn't quietly stop reaching one of the 23 kinds.
+    assert len(covered) == 23 and min(covered.values()) >= 20, covered
+
+
+if __name__ == "__main__":
+    main()

@@ -3,7 +3,7 @@
 # possible demands at each stop.
 set -eu
 
-# Takes the number of stops, the capacity and any requests, and leaves the card in `out`.
+# Takes the number of stops, the capacity and any other lines, and leaves the card in `out`.
 plan() {
   awk -v stops="$1" -v capacity="$2" 'BEGIN {
     print "capacity", capacity
@@ -42,3 +42,15 @@ grep -q '^7\. Street 6  *0% ' out
 
 plan 6 100000 'protect-all 0%'
 grep -q '^Every street: granted, adds 0\.000 km\.$' out
+
+# With `refill-up-to`. Street 6 may want 350 drums, and Street 1 only 100.
+plan 200 500 'refill-up-to 99
+protect Street 6: 0%
+protect Street 1: 0%'
+awk '/ left: +REFILL/ { found = 1; if (($2 == "to" ? $3 : $1) > 99) over = 1 } END { exit over || !found }' out
+grep -q '^Street 6: NOT GRANTED, needs refill-up-to 349 or more\.$' out
+grep -q '^Street 1: granted' out
+
+plan 6 100000 'refill-up-to 0
+protect-all 0%'
+grep -q '^Every street: NOT GRANTED, needs refill-up-to 299 or more\.$' out
