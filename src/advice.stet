@@ -93,7 +93,7 @@ fn choose(round: Round, at: Size, forced: [Bool], arrival: Outlook) -> List<Bool
   for held in 0..round.capacity + 1 {
     invariant choices.size == held
 
-    if is_too_full(round, at, held) {
+    if rules_out_refill(round, at, held) {
       choices.push(false)
       continue
     }
@@ -105,6 +105,13 @@ fn choose(round: Round, at: Size, forced: [Bool], arrival: Outlook) -> List<Bool
   }
 
   choices
+}
+
+fn rules_out_refill(round: Round, at: Size, held: Drums) -> Bool {
+  claim result == is_too_full(round, at, held)
+
+  is_on_card = at > 0 or held == round.capacity
+  is_on_card and held > round.refill_up_to
 }
 
 // This settles a tie in distance: the driver stops for water only if the next street may need it.

@@ -58,13 +58,36 @@ pub fn higher_up_to(round: Round, request: Request) -> Drums? {
   // The first stop is reached with a full tank, which no request rules out.
   var needed = round.refill_up_to
   for at in 1..round.stops.size {
+    invariant needed >= round.refill_up_to
+    invariant needed == round.refill_up_to or is_forced_with(round, request, needed)
+    invariant every earlier in 1..at {
+      none_forced(round, request, earlier, needed, round.capacity)
+    }
+
     if not request.stops.has(at) { continue }
+    spec before = needed
     for held in needed + 1..round.capacity + 1 {
+      invariant needed >= before
+      invariant needed == round.refill_up_to or is_forced_with(round, request, needed)
+      invariant none_forced(round, request, at, needed, held - 1)
+
       if forces_refill(request.limit, round.capacity, round.stops[at].odds, held) { needed = held }
     }
   }
 
   if needed > round.refill_up_to { needed } else { none }
+}
+
+// Whether a request forces a refill with `held` drums, on the way to some stop after the first.
+spec fn is_forced_with(round: Round, request: Request, held: Int) -> Bool {
+  0 <= held <= round.capacity
+    and any at in 1..round.stops.size { must_refill(round, [request], at, held) }
+}
+
+// Whether it forces none on the way to stop `at`, with more than `low` drums and at most `high`.
+spec fn none_forced(round: Round, request: Request, at: Int, low: Int, high: Int) -> Bool {
+  0 <= at < round.stops.size
+    and every held in low + 1..=high { not must_refill(round, [request], at, held) }
 }
 
 // Says, for each amount in the tank, whether the driver must refill on the way to stop `at`.

@@ -13,6 +13,15 @@ pub fn text(round: Round, style: Style) -> Text {
   // The card is written from the advised plan, and no other.
   claim before card.text(_, plan) { is_advised(plan, round) }
 
+  // Whatever is requested, no driver is sent for water with more left than the dispatcher allows.
+  claim before card.text(_, plan) {
+    every at, choices in plan {
+      every held, refills in choices {
+        if refills and (at > 0 or held == round.capacity) { held <= round.refill_up_to }
+      }
+    }
+  }
+
   decision = granting.decide(round)
   has_requests = not round.requests.is_empty()
   var columns: List<Column> = [column("With this card", round, decision.advised, style)]

@@ -49,7 +49,7 @@ pub spec fn fits(plan: [List<Bool>], round: Round) -> Bool {
 
 // Whether `refill-up-to` rules out refilling on the way to stop `at` with `held` drums. The tanker
 // sets out full, so the card has no line for any other amount before the first stop.
-pub fn is_too_full(round: Round, at: Int, held: Int) -> Bool {
+pub spec fn is_too_full(round: Round, at: Int, held: Int) -> Bool {
   held > round.refill_up_to and (at > 0 or held == round.capacity)
 }
 
