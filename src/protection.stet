@@ -58,7 +58,6 @@ pub fn higher_up_to(round: Round, request: Request) -> Drums? {
   // The first stop is reached with a full tank, which no request rules out.
   var needed = round.refill_up_to
   for at in 1..round.stops.size {
-    invariant needed >= round.refill_up_to
     invariant needed == round.refill_up_to or is_forced_with(round, request, needed)
     invariant every earlier in 1..at {
       none_forced(round, request, earlier, needed, round.capacity)
@@ -99,6 +98,7 @@ pub fn forced_refills(round: Round, requests: [Request], at: Size) -> List<Bool>
   odds = round.stops[at].odds
   var forced = List.filled(round.capacity + 1, false)
   for done, request in requests {
+    // An amount is marked just if one of the requests so far forces a refill with it.
     invariant every held, is_forced in forced {
       is_forced == must_refill(round, requests[..done], at, held)
     }
