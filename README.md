@@ -1,6 +1,6 @@
 # Refill Before the Next Street
 
-Tells a water tanker driver when to refill early on a fixed round, where each street's demand is only known on arrival. It prints a driver's card, the expected distance, and each street's chance of waiting through an emergency refill. The dispatcher can ask it to protect streets that mustn't wait, and see what that costs.
+Tells a water tanker driver when to refill early on a fixed round, where each street's demand is only known on arrival. It prints a driver's card, the expected distance, and each street's chance of waiting through an emergency refill. The dispatcher can ask it to protect streets that mustn't wait, and see what that costs, and can say how low the tank must be before an early refill.
 
     stet release -o out/refill
     out/refill examples/mylapore.txt
@@ -56,6 +56,7 @@ It exits with 1 for a mistake in the round, 2 for a wrong option or a file that 
 | `distance Depot -> Bazaar Road: 1.5` | The same, in one direction only. |
 | `protect Bazaar Road: 0%` | Asks for a limit on the chance of waiting, at every visit to that street. A street may have one such line. |
 | `protect-all 25%` | The same, for every stop. A round may have one. |
+| `refill-up-to 6` | The card says REFILL only where 6 drums or fewer are left. The number is from 0 to 100000. A round may have one, anywhere in the file. |
 
 Give the distance of each leg of the round, including the way home. Each stop also needs a filling point that it can go to and come back from, and each leg needs one that it can go by. Distances are used as given, so a filling point isn't considered where its distances are left out. But one that has no distance at all, and isn't a stop, is refused as a likely misspelling.
 
@@ -63,8 +64,13 @@ An early refill fills the tank at whichever point makes that leg shortest. If a 
 
 A round of 200 stops, with a tank of 500 drums and 50 possible demands at each stop, takes under 2 seconds. Time and memory grow with the capacity. With the largest tank, 20 such stops take about 7 seconds and 35 MB. The round is planned again for each request, which adds up to half as much time again.
 
+## Refilling only when the tank is low
+By distance alone, the card may send a nearly full tanker to queue for one drum, to save a few metres. With `refill-up-to 6`, it says to go straight wherever more than 6 drums are left, even if the way by a filling point is shorter. That includes the full tank at the start. Trips for a street that has run the tank dry stay as they are.
+
+The card's plan is the shortest that keeps to the line, so it may be longer than without it, and choices at earlier stops may change too. A number at or above the capacity changes nothing.
+
 ## Protecting a street
-Without a request, the card goes by distance alone. The *risk* of an amount is the chance that a stop wants more than that. Once a request is granted, the card sends the driver straight to a stop that it covers only if the risk of what he has left is at most the limit, or is no greater than a full tank's. Otherwise it says to refill. The card's plan is the shortest that keeps all the granted requests, so choices at earlier stops may change too.
+Without a request, the card goes by distance alone, within any `refill-up-to`. The *risk* of an amount is the chance that a stop wants more than that. Once a request is granted, the card sends the driver straight to a stop that it covers only if the risk of what he has left is at most the limit, or is no greater than a full tank's. Otherwise it says to refill. The card's plan is the shortest that keeps all the granted requests, so choices at earlier stops may change too.
 
 Protection is paid for out of what the card saves. Requests are tried in the file's order, so put the most important first. One is granted if the plan that keeps it, and those granted before it, is no longer than refilling only when empty. One that isn't granted has no effect, and the exit code is still 0.
 
@@ -94,17 +100,24 @@ the card is followed by:
 
 "Adds" is measured from the plan with only the earlier granted requests.
 
+Protection never overrides `refill-up-to`, and "Without protection" keeps to that line too. A request that needs a refill with more left isn't granted. With `refill-up-to 2`, the first request above gets:
+
+    Bazaar Road: NOT GRANTED, needs refill-up-to 5 or more.
+
+With that number, it would still have to be paid for out of what the card saves.
+
 ## What's proved, and what's only tested
 Proved, for every round that the program finishes:
 - The tanker reaches each street with between nothing and a full tank. Serving the street gives it exactly its demand, in no more trips than it needs, and leaves the tank in that range (src/tank.stet).
-- Once the file's lines are read, the round has their stops in order, and uses only the distances that they give, in the directions that they give them. It has their requests in order too, each with its line's limit (src/round_file.stet).
+- Once the file's lines are read, the round has their stops in order, and uses only the distances that they give, in the directions that they give them. It has their requests in order too, each with its line's limit, and their `refill-up-to` (src/round_file.stet).
 - The filling point for a leg or an emergency trip is the shortest of those whose distances are given, and the first listed on a tie (src/roads.stet).
 - A plan's expected distance, before it's rounded, is exactly what the definition in src/distance.stet gives.
 - Whatever is requested, the advised plan's expected distance is never longer than that of refilling only when empty (src/granting.stet).
-- The advised plan keeps the granted requests, and no other choice of where to refill by the drums left keeps them and is shorter. That still holds if the other plan uses a farther filling point for any leg, or for any street's emergency trips (src/advice.stet).
+- Whatever is requested, the plan that the card is written from never refills early with more left than `refill-up-to` allows, at the start or after any stop (src/report.stet).
+- The advised plan keeps the granted requests and `refill-up-to`, and no other choice of where to refill by the drums left keeps them and is shorter. That still holds if the other plan uses a farther filling point for any leg, or for any street's emergency trips (src/advice.stet).
 - At each stop that a granted request covers, the chance of waiting is at most the limit, or a full tank's risk if that's greater (src/granting.stet).
-- A request is granted just when the shortest plan that keeps it, and those granted before it, is no longer than refilling only when empty. What it adds, or how far it goes over, is the exact difference (src/granting.stet).
-- The plan that the card is written from, and the one that's given to the column "With this card", are the shortest that keep the granted requests. "Without protection" is given the shortest of all plans, and "Refilling only when empty" is given that plan (src/report.stet).
+- A request is granted just when some plan keeps it, those granted before it and `refill-up-to`, and the shortest such plan is no longer than refilling only when empty. What it adds, or how far it goes over, is the exact difference. If `refill-up-to` rules it out, the number that it's said to need is the least that wouldn't (src/granting.stet).
+- The plan that the card is written from, and the one that's given to the column "With this card", are the shortest that keep the granted requests and `refill-up-to`. "Without protection" is given the shortest of all plans that keep to `refill-up-to`, and "Refilling only when empty" is given that plan (src/report.stet).
 - Each street's chance of waiting, before it's rounded, is exactly what the definition in src/waiting.stet gives, and is from 0 to 1.
 - If there's any possible day on which a street waits, the figure that's written for it isn't zero, with or without `--exact`. If there's any on which it doesn't, its rounded figure isn't 100% (src/report.stet).
 - A rounded figure is the nearest metre or 0.1%, with a half going up, apart from `<0.1%`, `>99.9%` and `<0.001 km` (src/figures.stet).
@@ -116,12 +129,13 @@ Only tested:
 - That the two definitions are the right ones. Both are compared with a model that drives every possible day of small rounds, a drum at a time.
 - Reading each line, matching names (and so which stops a request covers), keeping the stops, filling points and requests in the file's order, refusing mistakes in a line and misspelled names, and accepting every round that has none.
 - That each capacity from 1 to 100000 is read as written, and any other is refused by its line.
+- Reading the number in `refill-up-to`, and refusing a bad one or a second such line.
 - That each column prints the figures of the plan that it's given, and that those under "With this card" are what a driver gets by following the printed card.
 - The lines under PROTECTION, including which stops are named as over the limit.
 - That a driver who takes the card at its word has one instruction at a time, and it's the plan's, also when a street takes exactly what's left.
 - The card's words, which figure goes in which row and column, and the fractions that `--exact` writes.
 - That the card settles a tie between refilling and going straight as NOTES.md says. Only the step that chooses for one stop is proved to.
 - That lost output, whether it's the card or the help, exits with 3.
-- The built program as a whole. test/cross_check.py follows the printed card on random rounds of up to 7 stops, 15 drums and 5 filling points, with distances left out, streets visited twice and stops that are filling points. Many have requests. It checks each line of the card, each figure and its heading, each line under PROTECTION, and that a round is refused just when it lacks a distance that it needs. On the smallest rounds, it also tries every possible plan.
+- The built program as a whole. test/cross_check.py follows the printed card on random rounds of up to 7 stops, 15 drums and 5 filling points, with distances left out, streets visited twice and stops that are filling points. Many have requests, `refill-up-to` or both. It checks each line of the card, each figure and its heading, each line under PROTECTION, and that a round is refused just when it lacks a distance that it needs. On the smallest rounds, it also tries every possible plan.
 
 Checked at run time: that a tank holds from 1 to 100000 drums, which its type requires, that each stop's chances add up to 100%, and that putting a fraction in lowest terms doesn't change its value.
