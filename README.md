@@ -107,26 +107,34 @@ Protection never overrides `refill-up-to`, and "Without protection" keeps to tha
 With that number, it would still have to be paid for out of what the card saves.
 
 ## What's proved, and what's only tested
-Proved, for every round that the program finishes:
-- The tanker reaches each street with between nothing and a full tank. Serving the street gives it exactly its demand, in no more trips than it needs, and leaves the tank in that range (src/tank.stet).
-- Once the file's lines are read, the round has their stops in order, and uses only the distances that they give, in the directions that they give them. It has their requests in order too, each with its line's limit, and their `refill-up-to` (src/round_file.stet).
-- The filling point for a leg or an emergency trip is the shortest of those whose distances are given, and the first listed on a tie (src/roads.stet).
-- A plan's expected distance, before it's rounded, is exactly what the definition in src/distance.stet gives.
-- Whatever is requested, the advised plan's expected distance is never longer than that of refilling only when empty (src/granting.stet).
-- Whatever is requested, the plan that the card is written from never refills early with more left than `refill-up-to` allows, at the start or after any stop (src/report.stet).
-- The advised plan keeps the granted requests and `refill-up-to`, and no other choice of where to refill by the drums left keeps them and is shorter. That still holds if the other plan uses a farther filling point for any leg, or for any street's emergency trips (src/advice.stet).
-- At each stop that a granted request covers, the chance of waiting is at most the limit, or a full tank's risk if that's greater (src/granting.stet).
-- A request is granted just when some plan keeps it, those granted before it and `refill-up-to`, and the shortest such plan is no longer than refilling only when empty. What it adds, or how far it goes over, is the exact difference. If `refill-up-to` rules it out, the number that it's said to need is the least that wouldn't (src/granting.stet).
-- The plan that the card is written from, and the one that's given to the column "With this card", are the shortest that keep the granted requests and `refill-up-to`. "Without protection" is given the shortest of all plans that keep to `refill-up-to`, and "Refilling only when empty" is given that plan (src/report.stet).
-- Each street's chance of waiting, before it's rounded, is exactly what the definition in src/waiting.stet gives, and is from 0 to 1.
-- If there's any possible day on which a street waits, the figure that's written for it isn't zero, with or without `--exact`. If there's any on which it doesn't, its rounded figure isn't 100% (src/report.stet).
-- A rounded figure is the nearest metre or 0.1%, with a half going up, apart from `<0.1%`, `>99.9%` and `<0.001 km` (src/figures.stet).
-- The ranges of drums that the card is written from have no gap or overlap, and each has the plan's choice (src/card.stet).
+A *plan* says whether to refill before each stop, for each amount left. It *keeps* a request if it follows the rule under "Protecting a street" for every amount, even one that the odds rule out. That's stricter than having a chance of waiting within the limit. So a street that's already within its limit may still cost distance to protect, or have its request refused.
 
-The proofs start after each line of the file is read, and stop before the card's lines are written and the figures are put in their table. They rely on the claims of Stet's own libraries.
+These are proved for every round that the program finishes. The proofs start after each line of the file is read, and stop before the card's lines are written and the figures are put in their table. They rely on the claims of Stet's own libraries.
+
+The round and the tank:
+- The round that's planned has the capacity, stops, requests and `refill-up-to` that were read. It uses only the distances that were read, in their own directions (src/round_file.stet).
+- Each refill uses the filling point that makes the drive shortest, among those whose distances are given. On a tie, it's the first listed (src/roads.stet).
+- Each street gets exactly its demand, in no more trips than it needs. Before and after, the tank holds between nothing and its capacity (src/tank.stet).
+
+The advised plan, whatever is requested:
+- Its expected distance is never longer than that of refilling only when empty (src/granting.stet).
+- It never refills early with more left than `refill-up-to` allows, at the start or after any stop (src/report.stet).
+- It's the shortest plan that keeps the granted requests and `refill-up-to`. Using other filling points wouldn't make any such plan shorter (src/advice.stet).
+- It's the plan that the card is written from, and that's given to the column "With this card". "Without protection" is given the shortest plan that keeps to `refill-up-to`, and "Refilling only when empty" is given the plan that it names (src/report.stet).
+- The card's ranges of drums have no gap or overlap, and none mixes refilling with going straight (src/card.stet). That each is printed under the right street, with the plan's instruction, is only tested.
+
+Requests (src/granting.stet):
+- At each stop that a granted request covers, the chance of waiting is at most the limit, or a full tank's risk if that's greater.
+- A request is granted just when some plan keeps it, those granted before it and `refill-up-to`, and is no longer than refilling only when empty.
+- What a request adds, or how far it goes over, is worked out exactly. If it needs a higher `refill-up-to`, the number is the least with which a plan can keep it.
+
+The figures:
+- Before rounding, a plan's expected distance and each street's chance of waiting are exact, by the definitions in src/distance.stet and src/waiting.stet. A chance is from 0 to 1.
+- A rounded figure is the nearest metre or 0.1%, with a half going up, apart from `<0.1%`, `>99.9%` and `<0.001 km` (src/figures.stet).
+- If a street might wait, its chance is never written as zero, with or without `--exact`. If it might not, its chance is never rounded to 100% (src/report.stet).
 
 Only tested:
-- That the two definitions are the right ones. Both are compared with a model that drives every possible day of small rounds, a drum at a time.
+- That the definitions of expected distance and chance of waiting are the right ones. Both are compared with a model that drives every possible day of small rounds, a drum at a time.
 - Reading each line, matching names (and so which stops a request covers), keeping the stops, filling points and requests in the file's order, refusing mistakes in a line and misspelled names, and accepting every round that has none.
 - That each capacity from 1 to 100000 is read as written, and any other is refused by its line.
 - Reading the number in `refill-up-to`, and refusing a bad one or a second such line.
