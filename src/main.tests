@@ -846,6 +846,31 @@ test "a mistake in `refill-up-to` exits with 1, by its line" with scenarios {
   })
 }
 
+test "a filling point that the tanker can leave but never reach is refused" with scenarios {
+  round = """
+    capacity 10
+    start Depot
+    fill Lake
+    stop A: 8 at 100%
+    stop B: 1 at 50%, 5 at 50%
+    distance Depot <-> A: 5
+    distance A <-> B: 1
+    distance B <-> Depot: 5
+    distance Lake -> A: 0.6
+    distance Lake -> B: 0.6
+    """
+
+  with_tool(() => {
+    expect run_command("-", input: round) == CommandResult {
+      exit_code: 1,
+      stderr: "refill: -: the filling point Lake doesn't have both distances for any refill\n",
+    }
+
+    expect run_command("-", input: round.replace("Lake ->", "Lake <->")).stdout
+      .contains("Expected distance                    11.200 km")
+  })
+}
+
 test "a missing file or a wrong command line exits with 2" with scenarios {
   with_tool(() => {
     expect run_command("none")
