@@ -260,8 +260,25 @@ spec fn Draft.describes(self, round: Round, roads: Roads) -> Bool {
     }
 }
 
+// Whether a point has both distances for some refill: on the way to a stop, or from a stop and
+// back.
+spec fn is_usable(point: Place, start: Place, stops: [StopLine], roads: Roads) -> Bool {
+  any at, stop in stops {
+    previous = if at == 0 { start } else { stops[at - 1].place }
+    roads.by_way_of(point, previous, stop.place) is not none
+      or roads.by_way_of(point, stop.place, stop.place) is not none
+  }
+}
+
 fn Draft.round(self) -> Round {
   claim if succeeds { @roads() returns roads and @describes(result, roads) }
+
+  // No filling point is listed in vain.
+  claim if succeeds {
+    @roads() returns roads
+      and @start is some(start)
+      and every point in @filling_points { is_usable(point, start, @stops, roads) }
+  }
 
   capacity = @capacity else fail Mistake { message: "there's no `capacity` line" }
   start = @start else fail Mistake { message: "there's no `start` line" }

@@ -251,6 +251,38 @@ test "a filling point that's meant to be a street isn't dropped for how it's wri
     == (none, "the filling point {name} isn't a stop, and no distance is given to or from it")
 }
 
+test "a filling point is accepted just if some refill can use it, whichever distances it has" {
+  // Every set of one-way distances is tried. They're too long for Well ever to be the best choice.
+  chosen = each(1..256)
+  var text = "{sample}\nfill Well", from = Set<Text>(), to = Set<Text>()
+  for at, place in ["Depot", "First St", "Second St", "Lake"] {
+    if ((chosen >> at) & 1) == 1 {
+      from.add(place)
+      text.add("\ndistance {place} -> Well: 9")
+    }
+
+    if ((chosen >> (at + 4)) & 1) == 1 {
+      to.add(place)
+      text.add("\ndistance Well -> {place}: 9")
+    }
+  }
+
+  // The way home isn't among these.
+  refills = [
+    ("Depot", "First St"),
+    ("First St", "First St"),
+    ("First St", "Second St"),
+    ("Second St", "Second St"),
+  ]
+
+  if refills.any(((before, after)) => from.has(before) and to.has(after)) {
+    expect parse(text) == parse(sample)
+  } else {
+    expect refusal(text)
+      == (none, "the filling point Well doesn't have both distances for any refill")
+  }
+}
+
 type Name = depot | lake | luz | adyar
 type Fills = List<Name> where it.size <= 3
 type Visits = List<Name> where 1 <= it.size <= 3

@@ -72,11 +72,14 @@ class Round:
             if not self.usable_points(a, b):
                 found.append(f"no filling point has distances both from {a} and to {b}")
         named = set(self.stops).union(*(pair for pair in self.km if pair[0] != pair[1]))
-        return found + [
-            f"the filling point {point} isn't a stop, and no distance is given to or from it"
-            for point in self.points
-            if point not in named
-        ]
+        refills = self.legs + [(stop, stop) for stop in self.stops]
+        for point in self.points:
+            start = f"the filling point {point}"
+            if point not in named:
+                found.append(f"{start} isn't a stop, and no distance is given to or from it")
+            elif not any(point in self.usable_points(a, b) for a, b in refills):
+                found.append(f"{start} doesn't have both distances for any refill")
+        return found
 
     def pour(self, held, drums):
         """Serves a street a drum at a time, and returns what's left and the trips that it took."""
@@ -334,7 +337,10 @@ def run(text, *options):
 def check(case, text):
     """Returns the kinds of case that this round turned out to cover."""
     if refusals := case.refusals():
-        assert run(text) in [(1, "", f"refill: -: {refusal}\n") for refusal in refusals]
+        outcome = run(text)
+        assert outcome in [(1, "", f"refill: -: {refusal}\n") for refusal in refusals]
+        if "for any refill" in outcome[2]:
+            return {"a point that no refill can use"}
         return {"a round that's refused"}
 
     runs = run(text, "--exact"), run(text)
@@ -441,8 +447,8 @@ def main():
             for kinds in pool.imap(functools.partial(check_seed, make_round), range(count)):
                 covered.update(kinds)
 
-    # A change to how rounds are drawn mustn't quietly stop reaching one of the 23 kinds.
-    assert len(covered) == 23 and min(covered.values()) >= 20, covered
+    # A change to how rounds are drawn mustn't quietly stop reaching one of the 24 kinds.
+    assert len(covered) == 24 and min(covered.values()) >= 20, covered
 
 
 if __name__ == "__main__":
