@@ -14,6 +14,7 @@
 8. At each stop that a granted request covers, the chance of waiting is at most the limit, or a full tank's risk if that's greater. The risk of an amount is the chance that the stop wants more than that.
 9. Each column of the table comes from the plan that its heading names, and "With this card" from the card's. So its figures are what a driver gets by following the card.
 10. The card never sends a driver to refill early with more left than `refill-up-to` allows, whatever is requested. That includes the full tank at the start.
+11. An accepted round has no filling point that no refill can use.
 
 ## Other rules
 - "Refilling only when empty" refills on the way to the next street when exactly 0 drums are left, and otherwise only when a street wants more than the tank has.
@@ -26,7 +27,7 @@
 - "Without protection" keeps to `refill-up-to` too. "Refilling only when empty", and the trips for a street that has run the tank dry, don't depend on it.
 - `refill-up-to` takes whole drums from 0 to 100000, and changes nothing at or above the capacity. It's refused by its line if its number is missing, bad or above 100000, or if it's the second such line.
 - A request is refused by its line if its name is no stop, its limit is missing or bad, or it's the second for its street or the second `protect-all`.
-- A filling point that's no stop and has no distances is refused, even if it was listed on purpose.
+- A filling point that no refill can use is refused, even if it was listed on purpose. If it has some distances, and the round also lacks one that it needs, the missing one is reported first.
 - A street that's also a filling point waits whenever it wants more than the tanker brought, since filling takes time.
 - If refilling and going straight are both allowed and equally long, the card says to refill only if the tank isn't full and the next street may want more than is left.
 - If two filling points are equally good, the one that's listed first is used.

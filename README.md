@@ -58,7 +58,7 @@ It exits with 1 for a mistake in the round, 2 for a wrong option or a file that 
 | `protect-all 25%` | The same, for every stop. A round may have one. |
 | `refill-up-to 6` | The card says REFILL only where 6 drums or fewer are left. The number is from 0 to 100000. A round may have one, anywhere in the file. |
 
-Give the distance of each leg of the round, including the way home. Each stop also needs a filling point that it can go to and come back from, and each leg needs one that it can go by. Distances are used as given, so a filling point isn't considered where its distances are left out. But one that has no distance at all, and isn't a stop, is refused as a likely misspelling.
+Give the distance of each leg of the round, including the way home. Each stop also needs a filling point that it can go to and come back from, and each leg needs one that it can go by. Distances are used as given, so a filling point isn't considered where its distances are left out. But the round is refused unless each filling point has both distances for at least one refill: on the way to a stop, or from a stop and back. It needn't ever be the best choice. The way home doesn't count, and a place is 0 km from itself.
 
 An early refill fills the tank at whichever point makes that leg shortest. If a street wants more than the tank holds, the driver pours what there is, and makes as many trips as it takes to the point with the shortest round trip.
 
@@ -113,6 +113,7 @@ These are proved for every round that the program finishes. The proofs start aft
 
 The round and the tank:
 - The round that's planned has the capacity, stops, requests and `refill-up-to` that were read. It uses only the distances that were read, in their own directions (src/round_file.stet).
+- Each filling point of an accepted round has both distances for some refill (src/round_file.stet).
 - Each refill uses the filling point that makes the drive shortest, among those whose distances are given. On a tie, it's the first listed (src/roads.stet).
 - Each street gets exactly its demand, in no more trips than it needs. Before and after, the tank holds between nothing and its capacity (src/tank.stet).
 
@@ -144,6 +145,6 @@ Only tested:
 - The card's words, which figure goes in which row and column, and the fractions that `--exact` writes.
 - That the card settles a tie between refilling and going straight as NOTES.md says. Only the step that chooses for one stop is proved to.
 - That lost output, whether it's the card or the help, exits with 3.
-- The built program as a whole. test/cross_check.py follows the printed card on random rounds of up to 7 stops, 15 drums and 5 filling points, with distances left out, streets visited twice and stops that are filling points. Many have requests, `refill-up-to` or both. It checks each line of the card, each figure and its heading, each line under PROTECTION, and that a round is refused just when it lacks a distance that it needs. On the smallest rounds, it also tries every possible plan.
+- The built program as a whole. test/cross_check.py follows the printed card on random rounds of up to 7 stops, 15 drums and 5 filling points, with distances left out, streets visited twice and stops that are filling points. Many have requests, `refill-up-to` or both. It checks each line of the card, each figure and its heading, each line under PROTECTION, and that a round is refused just when it lacks a distance that it needs, or has a filling point that no refill can use. On the smallest rounds, it also tries every possible plan.
 
 Checked at run time: that a tank holds from 1 to 100000 drums, which its type requires, that each stop's chances add up to 100%, and that putting a fraction in lowest terms doesn't change its value.

@@ -88,6 +88,12 @@ pub fn Roads.direct(self, from: Place, to: Place) -> Metres {
     else fail Mistake { message: "no distance is given from {from.name} to {to.name}" }
 }
 
+pub fn Roads.has_way_by(self, point: Place, from: Place, to: Place) -> Bool {
+  claim result == (@by_way_of(point, from, to) is not none)
+
+  @length(from, point) is not none and @length(point, to) is not none
+}
+
 // The shortest drive from one place to another by way of a filling point, among those whose two
 // distances are given. On a tie, it's the one that's listed first.
 pub fn Roads.shortest_refill(self, from: Place, to: Place, points: [Place]) -> Refill? {

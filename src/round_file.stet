@@ -260,16 +260,6 @@ spec fn Draft.describes(self, round: Round, roads: Roads) -> Bool {
     }
 }
 
-// Whether a point has both distances for some refill: on the way to a stop, or from a stop and
-// back.
-spec fn is_usable(point: Place, start: Place, stops: [StopLine], roads: Roads) -> Bool {
-  any at, stop in stops {
-    previous = if at == 0 { start } else { stops[at - 1].place }
-    roads.by_way_of(point, previous, stop.place) is not none
-      or roads.by_way_of(point, stop.place, stop.place) is not none
-  }
-}
-
 fn Draft.round(self) -> Round {
   claim if succeeds { @roads() returns roads and @describes(result, roads) }
 
@@ -292,11 +282,16 @@ fn Draft.round(self) -> Round {
     locate(@stops[at], previous, roads, @filling_points)
   })
 
+  home = roads.direct(last.place, start)
+
+  // This comes last, since a missing distance that the round needs is the clearer thing to report.
+  for point in @filling_points { check_usable(point, start, @stops, roads) }
+
   Round {
     capacity,
     start: start.name,
     stops,
-    home: roads.direct(last.place, start),
+    home,
     requests,
     // No tank holds more, so that rules nothing out.
     refill_up_to: @refill_up_to else max_capacity,
@@ -338,4 +333,30 @@ fn locate(stop: StopLine, previous: Place, roads: Roads, points: [Place]) -> Sto
   }
 
   Stop { name, odds: stop.odds, direct, early, emergency }
+}
+
+// Whether a point has both distances for some refill: on the way to a stop, or from a stop and
+// back.
+spec fn is_usable(point: Place, start: Place, stops: [StopLine], roads: Roads) -> Bool {
+  any at, stop in stops {
+    previous = if at == 0 { start } else { stops[at - 1].place }
+    roads.by_way_of(point, previous, stop.place) is not none
+      or roads.by_way_of(point, stop.place, stop.place) is not none
+  }
+}
+
+fn check_usable(point: Place, start: Place, stops: [StopLine], roads: Roads) {
+  claim succeeds == is_usable(point, start, stops, roads)
+
+  for at, stop in stops {
+    previous = if at == 0 { start } else { stops[at - 1].place }
+    if roads.has_way_by(point, previous, stop.place)
+        or roads.has_way_by(point, stop.place, stop.place) {
+      return
+    }
+  }
+
+  fail Mistake {
+    message: "the filling point {point.name} doesn't have both distances for any refill",
+  }
 }

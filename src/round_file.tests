@@ -237,6 +237,8 @@ test "what's missing is named, and never guessed" {
   expect refusal("") == (none, "there's no `capacity` line")
   expect refusal_without("start") == "there's no `start` line"
   expect refusal_without("stop") == "there's no `stop` line"
+  expect refusal(sample.replace("Depot <-> First St", "First St -> Depot"))
+    == (none, "no distance is given from Depot to First St")
   expect refusal_without("distance First St") == "no distance is given from First St to Second St"
   expect refusal_without("distance Second St") == "no distance is given from Second St to Depot"
   expect refusal_without("distance Lake <-> Second")
