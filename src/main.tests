@@ -871,6 +871,75 @@ test "a filling point that the tanker can leave but never reach is refused" with
   })
 }
 
+test "a `stop` line that's pasted twice is refused by the later line" with scenarios {
+  line = "stop Bazaar Road: 3 at 1/3, 5 at 1/3, 6 at 1/3\n"
+  round = example.utf8_lossy().replace(line, line.repeat(2))
+  with_tool(() => {
+    expect run_command("-", input: round) == CommandResult {
+      exit_code: 1,
+      stderr: "refill: -: line 9: Bazaar Road is a stop twice in a row\n",
+    }
+  })
+}
+
+test "the start may be a stop, a street may come again, and a point may go unused" with scenarios {
+  round = """
+    capacity 10
+    start Depot
+    fill Lake
+    stop Depot: 1 at 100%
+    stop A: 7 at 100%
+    stop B: 1 at 50%, 5 at 50%
+    stop A: 1 at 100%
+    distance Depot <-> A: 2
+    distance A <-> B: 1
+    distance B <-> Depot: 2
+    distance A -> Lake: 9
+    distance Lake -> B: 9
+    """
+
+  with_tool(() => {
+    expect run_command("-", input: round) == CommandResult {
+      stdout: """
+        DRIVER'S CARD
+
+        Start at Depot with a full tank of 10 drums.
+        Go straight to Depot.
+
+        1. Depot
+           If you run dry before the street is served, refill at Depot and come back.
+           0 to 8 drums left:   REFILL at Depot, then go to A.
+           9 to 10 drums left:  Go straight to A.
+
+        2. A
+           If you run dry before the street is served, refill at Depot and come back.
+           0 to 1 drums left:   REFILL at Depot, then go to B.
+           2 to 10 drums left:  Go straight to B.
+
+        3. B
+           If you run dry before the street is served, refill at Depot and come back.
+           0 drums left:        REFILL at Depot, then go to A.
+           1 to 10 drums left:  Go straight to A.
+
+        4. A
+           If you run dry before the street is served, refill at Depot and come back.
+           When the street is served, return to Depot.
+
+        WHAT TO EXPECT                  With this card  Refilling only when empty
+
+        Expected distance                     8.000 km                   8.000 km
+
+        Chance of waiting for a refill
+        1. Depot                                    0%                         0%
+        2. A                                        0%                         0%
+        3. B                                     50.0%                      50.0%
+        4. A                                        0%                         0%
+
+        """,
+    }
+  })
+}
+
 test "a missing file or a wrong command line exits with 2" with scenarios {
   with_tool(() => {
     expect run_command("none")
