@@ -34,6 +34,8 @@ type Draft {
   requests: List<RequestLine> = [],
   refill_up_to: Drums? = none,
 }
+  // The driver is never sent from a street to the same street.
+  claim every at in 1..@stops.size { @stops[at].place.key != @stops[at - 1].place.key }
 
 pub fn parse(text: Str) -> Round {
   var draft = Draft {}

@@ -303,6 +303,32 @@ fn marked_round(start: Name, fills: Fills, visits: Visits) -> Text {
   text
 }
 
+test "a round is refused just if a street comes twice in a row, by the later line" (
+  start: Name,
+  fills: Fills,
+  visits: Visits,
+) {
+  // Each stop has other odds and capitals than the one before it, and may be some lines after it.
+  between = each("", "\n# New odds\n\nfill {start.name}")
+  var text = "", stops = 0, expected: (Int?, Text) = (none, "accepted")
+  for line in marked_round(start, fills, visits).replace("|", "").lines() {
+    if not line.starts_with("stop") {
+      text.add("{line}\n")
+      continue
+    }
+
+    name = if stops % 2 == 0 { visits[stops].name } else { visits[stops].name.upper_ascii() }
+    if stops > 0 and visits[stops] == visits[stops - 1] and expected.0 is none {
+      expected = (text.lines().size + 1, "{name} is a stop twice in a row")
+    }
+
+    text.add("stop {name}: {stops} at 100%{between}\n")
+    stops += 1
+  }
+
+  expect refusal(text) == expected
+}
+
 test "a round is refused if any one use of a name is misspelled" (
   start: Name,
   fills: Fills,

@@ -2,8 +2,8 @@
 """Checks the built program on random rounds, from the file to the printed figures.
 
 It follows the printed card as a driver would, and compares that with the best that a driver can
-do within the granted requests and `refill-up-to`. A round that lacks a distance which it needs has
-to be refused.
+do within the granted requests and `refill-up-to`. A round has to be refused if it lacks a distance
+which it needs, or has a point that no refill can use, or a street twice in a row.
 """
 import collections
 import functools
@@ -61,6 +61,12 @@ class Round:
         """Returns all that tie for the shortest, in the order that they're listed."""
         lengths = {point: self.via(a, point, b) for point in self.usable_points(a, b)}
         return [point for point in lengths if lengths[point] == min(lengths.values())]
+
+    def repeats(self, text):
+        """Returns a message for each stop that's at the same street as the one before it."""
+        numbers = [n for n, line in enumerate(text.splitlines(), 1) if line.startswith("stop ")]
+        later = zip(numbers[1:], self.legs[1:])
+        return [f"line {n}: {b} is a stop twice in a row" for n, (a, b) in later if a == b]
 
     def refusals(self):
         """Returns a message for each distance that's needed and missing."""
@@ -198,7 +204,10 @@ def varied_round(rng):
     capacity = rng.randint(1, 15)
     points = ["Depot"] + rng.sample(["Lake", "Well", "Canal Bank", "A", "B"], rng.randint(0, 4))
     rng.shuffle(points)
-    stops = rng.choices(["A", "B", "C", "D", "E", "Luz Road", "Depot"], k=rng.randint(1, 7))
+    streets, stops = ["A", "B", "C", "D", "E", "Luz Road", "Depot"], []
+    may_repeat = rng.random() < 0.1  # A street twice in a row is refused, so it's kept rare.
+    for _ in range(rng.randint(1, 7)):
+        stops.append(rng.choice([each for each in streets if may_repeat or [each] != stops[-1:]]))
 
     odds = []
     for _ in stops:
@@ -336,6 +345,10 @@ def run(text, *options):
 
 def check(case, text):
     """Returns the kinds of case that this round turned out to cover."""
+    if repeats := case.repeats(text):
+        assert run(text) == (1, "", f"refill: -: {repeats[0]}\n")
+        return {"a street twice in a row"}
+
     if refusals := case.refusals():
         outcome = run(text)
         assert outcome in [(1, "", f"refill: -: {refusal}\n") for refusal in refusals]
@@ -396,7 +409,6 @@ def check(case, text):
             case.usable_points(*leg) != case.points for leg in case.legs
         ),
         "a street visited twice": len(set(case.stops)) < len(case.stops),
-        "a street visited twice running": any(a == b for a, b in case.legs[1:]),
         "a stop that's a filling point": any(stop in case.points for stop in case.stops),
         "one filling point": len(case.points) == 1,
         "four or more filling points": len(case.points) >= 4,
