@@ -14,7 +14,7 @@
 8. At each stop that a granted request covers, the chance of waiting is at most the limit, or a full tank's risk if that's greater. The risk of an amount is the chance that the stop wants more than that.
 9. Each column of the table comes from the plan that its heading names, and "With this card" from the card's. So its figures are what a driver gets by following the card.
 10. The card never sends a driver to refill early with more left than `refill-up-to` allows, whatever is requested. That includes the full tank at the start.
-11. An accepted round has no filling point that no refill can use.
+11. An accepted round has no filling point that no refill can use, and no street twice in a row.
 
 ## Other rules
 - "Refilling only when empty" refills on the way to the next street when exactly 0 drums are left, and otherwise only when a street wants more than the tank has.
@@ -39,7 +39,7 @@
 - A figure under PROTECTION is subtracted exactly and then rounded, so it may be a metre off the difference of two printed ones. If it would round to 0.000 without being zero, it's shown as `<0.001 km`.
 - Capitals and extra spaces don't matter in a name, and a name can't have `->` in it. Invisible characters do matter, such as a zero-width space that was pasted in. A control character or a direction mark is printed as U+FFFD.
 - Only a whole line can be a comment. Elsewhere `#` is ordinary text, as in `stop #4, Block B: 1 at 100%`.
-- A street may be visited twice, or also be a filling point. A place is 0 km from itself.
+- A street may also be a filling point.
 - A line ends at any of Unicode's line breaks: LF, CR LF, a lone CR, a vertical tab, a form feed, U+0085, U+2028 or U+2029.
 - Only the order of the stops, of the filling points and of the requests matters in the file. It needs at least one stop.
 - A distance is refused if it's given twice, or names a place that's neither a stop nor a filling point. So is an amount that's given twice in one stop's odds.

@@ -51,12 +51,14 @@ It exits with 1 for a mistake in the round, 2 for a wrong option or a file that 
 | `capacity 12` | The tank holds 12 drums. It may hold from 1 to 100000, though a street may want more. |
 | `start Depot` | The filling point where the tanker sets out full, and where the round ends. |
 | `fill Canal Bank` | Another filling point. There may be any number. |
-| `stop Bazaar Road: 3 at 25%, 5 at 1/2, 6 at 25%` | The next stop, with the drums that it may want and their chances, which add up to exactly 100%. |
+| `stop Bazaar Road: 3 at 25%, 5 at 1/2, 6 at 25%` | The next stop, with the drums that it may want and their chances, which add up to exactly 100%. It can't be the same street as the stop before it. |
 | `distance Depot <-> Bazaar Road: 1.5` | Kilometres either way, to 3 decimal places at most. |
 | `distance Depot -> Bazaar Road: 1.5` | The same, in one direction only. |
 | `protect Bazaar Road: 0%` | Asks for a limit on the chance of waiting, at every visit to that street. A street may have one such line. |
 | `protect-all 25%` | The same, for every stop. A round may have one. |
 | `refill-up-to 6` | The card says REFILL only where 6 drums or fewer are left. The number is from 0 to 100000. A round may have one, anywhere in the file. |
+
+The round may come back to a street after another one, and the start may be the first or the last stop. **One name is always one place,** so give two streets that share a name different names here. Otherwise they share their distances, and the card may name a filling point that's across town.
 
 Give the distance of each leg of the round, including the way home. Each stop also needs a filling point that it can go to and come back from, and each leg needs one that it can go by. Distances are used as given, so a filling point isn't considered where its distances are left out. But the round is refused unless each filling point has both distances for at least one refill: on the way to a stop, or from a stop and back. It needn't ever be the best choice. The way home doesn't count, and a place is 0 km from itself.
 
@@ -71,6 +73,8 @@ The card's plan is the shortest that keeps to the line, so it may be longer than
 
 ## Protecting a street
 Without a request, the card goes by distance alone, within any `refill-up-to`. The *risk* of an amount is the chance that a stop wants more than that. Once a request is granted, the card sends the driver straight to a stop that it covers only if the risk of what he has left is at most the limit, or is no greater than a full tank's. Otherwise it says to refill. The card's plan is the shortest that keeps all the granted requests, so choices at earlier stops may change too.
+
+**Limits and chances go by visit.** A street that's visited twice has two rows in the table, and two visits can add up to more than its limit. With 10% at each, it may wait on up to 20% of days.
 
 Protection is paid for out of what the card saves. Requests are tried in the file's order, so put the most important first. One is granted if the plan that keeps it, and those granted before it, is no longer than refilling only when empty. One that isn't granted has no effect, and the exit code is still 0.
 
@@ -113,7 +117,7 @@ These are proved for every round that the program finishes. The proofs start aft
 
 The round and the tank:
 - The round that's planned has the capacity, stops, requests and `refill-up-to` that were read. It uses only the distances that were read, in their own directions (src/round_file.stet).
-- Each filling point of an accepted round has both distances for some refill (src/round_file.stet).
+- Each filling point of an accepted round has both distances for some refill, and no street comes twice in a row (src/round_file.stet).
 - Each refill uses the filling point that makes the drive shortest, among those whose distances are given. On a tie, it's the first listed (src/roads.stet).
 - Each street gets exactly its demand, in no more trips than it needs. Before and after, the tank holds between nothing and its capacity (src/tank.stet).
 
@@ -145,6 +149,6 @@ Only tested:
 - The card's words, which figure goes in which row and column, and the fractions that `--exact` writes.
 - That the card settles a tie between refilling and going straight as NOTES.md says. Only the step that chooses for one stop is proved to.
 - That lost output, whether it's the card or the help, exits with 3.
-- The built program as a whole. test/cross_check.py follows the printed card on random rounds of up to 7 stops, 15 drums and 5 filling points, with distances left out, streets visited twice and stops that are filling points. Many have requests, `refill-up-to` or both. It checks each line of the card, each figure and its heading, each line under PROTECTION, and that a round is refused just when it lacks a distance that it needs, or has a filling point that no refill can use. On the smallest rounds, it also tries every possible plan.
+- The built program as a whole. test/cross_check.py follows the printed card on random rounds of up to 7 stops, 15 drums and 5 filling points, with distances left out, streets visited twice and stops that are filling points. Many have requests, `refill-up-to` or both. It checks each line of the card, each figure and its heading, each line under PROTECTION, and that a round is refused just when it lacks a distance that it needs, or has a filling point that no refill can use, or a street twice in a row. On the smallest rounds, it also tries every possible plan.
 
 Checked at run time: that a tank holds from 1 to 100000 drums, which its type requires, that each stop's chances add up to 100%, and that putting a fraction in lowest terms doesn't change its value.

@@ -137,20 +137,22 @@ test "a street that's a filling point waits if it wants more than was brought" w
 }
 
 test "a street that waits on one day in 10^30 isn't shown as 0%" with scenarios {
-  // The second visit waits only if it and the first both want their larger amount.
+  // B waits only if it and A both want their larger amount.
   round = """
     capacity 2
     start Depot
     stop A: 0 at 99.9999999999999%, 1 at 0.0000000000001%
-    stop A: 1 at 99.9999999999999%, 2 at 0.0000000000001%
+    stop B: 1 at 99.9999999999999%, 2 at 0.0000000000001%
     stop A: 0 at 0.0000000000001%, 3 at 99.9999999999999%
     distance Depot <-> A: 1
+    distance Depot <-> B: 1
+    distance A <-> B: 0
     """
 
   with_tool(() => {
     expect run_command("-", input: round).stdout.ends_with("""
       1. A                                        0%                         0%
-      2. A                                     <0.1%                      <0.1%
+      2. B                                     <0.1%                      <0.1%
       3. A                                    >99.9%                     >99.9%
 
       """)

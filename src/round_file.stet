@@ -84,7 +84,7 @@ fn Draft.add_line(edit self, number: Int, line: Str) {
       @filling_points.push(start)
     }
     "fill" => @filling_points.push(parse_place(rest))
-    "stop" => @stops.push(parse_stop(rest))
+    "stop" => @add_stop(parse_stop(rest))
     "distance" => @distances.push(parse_distance(number, rest))
     "protect" => @add_request(parse_protect(number, rest))
     "protect-all" => @add_request(parse_protect_all(number, rest))
@@ -97,6 +97,14 @@ fn Draft.add_line(edit self, number: Int, line: Str) {
       fail Mistake { message: "expected {keywords}, but found `{keyword}`" }
     }
   }
+}
+
+fn Draft.add_stop(edit self, take stop: StopLine) {
+  if @stops.last() is some(previous) and previous.place.key == stop.place.key {
+    fail Mistake { message: "{stop.place.name} is a stop twice in a row" }
+  }
+
+  @stops.push(stop)
 }
 
 fn Draft.add_request(edit self, take request: RequestLine) {
