@@ -942,6 +942,115 @@ test "the start may be a stop, a street may come again, and a point may go unuse
   })
 }
 
+test "a request isn't refused over an amount that can never be left" with scenarios {
+  // Luz Church Road always leaves at least 7 drums, though Kutchery Road would need a refill
+  // with 6.
+  round = example.utf8_lossy()
+      .replace("6 at 25%", "5 at 25%")
+      .replace("4 at 50%, 8 at 40%, 14 at 10%", "2 at 90%, 6 at 10%")
+    + "refill-up-to 5\nprotect-all 0%"
+
+  with_tool(() => {
+    expect run_command("-", input: round) == CommandResult {
+      stdout: """
+        DRIVER'S CARD
+
+        Start at Depot with a full tank of 12 drums.
+        Go straight to Luz Church Road.
+
+        1. Luz Church Road
+           If you run dry before the street is served, refill at Depot and come back.
+           0 to 5 drums left:   REFILL at Depot, then go to Kutchery Road.
+           6 to 12 drums left:  Go straight to Kutchery Road.
+
+        2. Kutchery Road
+           If you run dry before the street is served, refill at Canal Bank and come back.
+           0 to 5 drums left:   REFILL at Canal Bank, then go to Bazaar Road.
+           6 to 12 drums left:  Go straight to Bazaar Road.
+
+        3. Bazaar Road
+           If you run dry before the street is served, refill at Canal Bank and come back.
+           0 to 5 drums left:   REFILL at Canal Bank, then go to Nochikuppam.
+           6 to 12 drums left:  Go straight to Nochikuppam.
+
+        4. Nochikuppam
+           If you run dry before the street is served, refill at Canal Bank and come back.
+           When the street is served, return to Depot.
+
+        WHAT TO EXPECT                  With this card  Without protection  Refilling only when empty
+
+        Expected distance                    10.435 km           10.274 km                  11.142 km
+
+        Chance of waiting for a refill
+        1. Luz Church Road                          0%                  0%                         0%
+        2. Kutchery Road                            0%                  0%                         0%
+        3. Bazaar Road                              0%                  0%                      48.3%
+        4. Nochikuppam                              0%                1.0%                      15.8%
+
+        PROTECTION
+        Every street: granted, adds 0.161 km.
+
+        """,
+    }
+  })
+}
+
+test "the `refill-up-to` that a request needs is an amount that can be left" with scenarios {
+  // B leaves 6 or 7 drums after a refill. It would leave 8 only for a demand that has no chance.
+  round = """
+    capacity 10
+    start Depot
+    refill-up-to 4
+    stop A: 6 at 100%
+    stop B: 2 at 0%, 3 at 50%, 4 at 50%
+    stop C: 1 at 50%, 10 at 50%
+    distance Depot <-> A: 1
+    distance Depot <-> B: 1
+    distance Depot <-> C: 1
+    distance A <-> B: 1
+    distance B <-> C: 1
+    protect C: 0%
+    """
+
+  with_tool(() => {
+    expect run_command("-", input: round) == CommandResult {
+      stdout: """
+        DRIVER'S CARD
+
+        Start at Depot with a full tank of 10 drums.
+        Go straight to A.
+
+        1. A
+           If you run dry before the street is served, refill at Depot and come back.
+           0 to 3 drums left:   REFILL at Depot, then go to B.
+           4 to 10 drums left:  Go straight to B.
+
+        2. B
+           If you run dry before the street is served, refill at Depot and come back.
+           0 to 4 drums left:   REFILL at Depot, then go to C.
+           5 to 10 drums left:  Go straight to C.
+
+        3. C
+           If you run dry before the street is served, refill at Depot and come back.
+           When the street is served, return to Depot.
+
+        WHAT TO EXPECT                  With this card  Without protection  Refilling only when empty
+
+        Expected distance                     5.000 km            5.000 km                   5.000 km
+
+        Chance of waiting for a refill
+        1. A                                        0%                  0%                         0%
+        2. B                                        0%                  0%                         0%
+        3. C                                        0%                  0%                      25.0%
+
+        PROTECTION
+        C: NOT GRANTED, needs refill-up-to 7 or more.
+
+        """,
+    }
+  })
+}
+
 test "a missing file or a wrong command line exits with 2" with scenarios {
   with_tool(() => {
     expect run_command("none")
