@@ -72,11 +72,12 @@ test "`refill-up-to` can move the refill to an earlier leg" {
   expect advise(Round { ..round, refill_up_to: 2 }, []).plan[1][1]
 }
 
-// The same plan, with the other choice wherever the requests or `refill-up-to` rule one out.
+// The same plan, with the other choice wherever the requests or `refill-up-to` rule one out. If
+// both are ruled out, it goes straight.
 fn made_to_keep(plan: Plan, round: Round, requests: [Request]) -> Plan {
   List.filled_by(plan.size, at => List.filled_by(plan[at].size, held => {
-    (plan[at][held] and may_refill(round, at, held))
-      or not may_go_straight(round, requests, at, held)
+    may_refill(round, at, held)
+      and (plan[at][held] or not may_go_straight(round, requests, at, held))
   }))
 }
 

@@ -2,7 +2,8 @@
 import ./advice { advise, is_allowed, is_shortest, least_distance }
 import ./distance { MeasuredPlan, expected_distance, expected_from, is_scaled }
 import ./fraction { Fraction }
-import ./protection { can_be_kept, limits_waiting, needs_up_to }
+import ./possible { is_possible }
+import ./protection { can_be_kept, limits_waiting, must_refill, needs_up_to }
 import ./round { Plan, Request, Round, refill_when_empty }
 import ./tank { Drums }
 
@@ -45,14 +46,14 @@ pub spec fn Verdict.is_for(self, round: Round, at: Int) -> Bool {
   earlier = granted_among(round, at)
   tried = least_distance(round, earlier + [request])
   usual = usual_distance(round)
-  is_possible = can_be_kept(round, [request])
+  is_keepable = can_be_kept(round, [request])
   match self {
-    :granted(added) => is_possible
+    :granted(added) => is_keepable
       and tried <= usual
       and is_scaled(added, round, tried - least_distance(round, earlier))
     :not_granted(excess) =>
-      is_possible and tried > usual and is_scaled(excess, round, tried - usual)
-    :ruled_out(needed) => not is_possible and needs_up_to(request, round, needed)
+      is_keepable and tried > usual and is_scaled(excess, round, tried - usual)
+    :ruled_out(needed) => not is_keepable and needs_up_to(request, round, needed)
   }
 }
 
@@ -75,6 +76,16 @@ pub fn decide(round: Round) -> Decision {
     if verdict is :granted(_) {
       all = granted_among(round, round.requests.size)
       protection.keeping_limits_waiting(result.advised.plan, round, all, round.requests[at])
+    }
+  }
+
+  // No request is turned down over an amount that the tanker can never have left.
+  claim every position, verdict in result.verdicts {
+    if verdict is :ruled_out(needed) {
+      needed > round.refill_up_to and any at in 0..round.stops.size {
+        is_possible(round.capacity, round.stops, at, needed)
+          and must_refill(round, [round.requests[position]], at, needed)
+      }
     }
   }
 

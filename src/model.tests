@@ -131,10 +131,25 @@ pub fn may_refill(round: Round, at: Int, held: Int) -> Bool {
   held <= round.refill_up_to
 }
 
-// Whether the requests and `refill-up-to` leave the driver something to do, whatever he has left.
+// All that a driver can set out for stop `at` with, on any day and wherever he chooses to refill.
+pub fn possible_before(round: Round, at: Int) -> Set<Int> {
+  so_far = Round { ..round, stops: round.stops[..at] }
+  var amounts = Set<Int>()
+  for legs in 0..1 << at {
+    plan = List.filled_by(at, leg => List.filled(round.capacity + 1, ((legs >> leg) & 1) == 1))
+    for day in every_day(so_far, plan) {
+      if day.weight > 0 { amounts.add(day.held) }
+    }
+  }
+
+  amounts
+}
+
+// Whether the requests and `refill-up-to` leave the driver something to do, whatever he can have
+// left.
 pub fn leaves_a_choice(round: Round, requests: [Request]) -> Bool {
   for at in 0..round.stops.size {
-    for held in 0..=round.capacity {
+    for held in possible_before(round, at) {
       if not may_refill(round, at, held) and not may_go_straight(round, requests, at, held) {
         return false
       }

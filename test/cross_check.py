@@ -130,10 +130,14 @@ class Round:
     def may_refill(self, held):
         return self.up_to is None or held <= self.up_to
 
-    def card_lines(self):
-        """Returns each stop and amount that the card has an instruction for."""
-        later = itertools.product(range(1, len(self.stops)), range(self.capacity + 1))
-        return [(0, self.capacity), *later]
+    @functools.cache
+    def possible(self, at):
+        """Returns the amounts that the tanker may set out for a stop with."""
+        if at == 0:
+            return {self.capacity}
+        brought = self.possible(at - 1) | {self.capacity}
+        demands = [drums for drums, p in self.odds[at - 1].items() if p > 0]
+        return {self.pour(held, drums)[0] for held in brought for drums in demands}
 
     @functools.cache
     def least(self, requests, at, held):
@@ -141,7 +145,7 @@ class Round:
         if at == len(self.stops):
             return self.km[self.stops[-1], "Depot"]
         choices = self.usable_points(*self.legs[at]) if self.may_refill(held) else []
-        if self.may_go_straight(requests, at, held):
+        if not choices or self.may_go_straight(requests, at, held):
             choices.append(None)
         return min(self.least_by(requests, point, at, held) for point in choices)
 
@@ -173,7 +177,7 @@ class Round:
         """Returns the granted requests, and for each request, its verdict and its figure."""
         granted, verdicts = (), []
         for request in self.requests:
-            lines = self.card_lines()
+            lines = [(at, n) for at in range(len(self.stops)) for n in self.possible(at)]
             forced = [n for at, n in lines if not self.may_go_straight([request], at, n)]
             if not all(map(self.may_refill, forced)):
                 verdicts.append(("ruled out", max(forced)))
@@ -395,7 +399,7 @@ def check(case, text):
     assert advised[0] == case.least(granted, 0, case.capacity) <= usual[0]
     if len(early) <= 9:
         allowed = (
-            {case.may_refill(held), not case.may_go_straight(granted, at, held)}
+            {True, not case.may_go_straight(granted, at, held)} if case.may_refill(held) else {False}
             for at, held in early
         )
         assert min(refilling(choices)[0] for choices in itertools.product(*allowed)) == advised[0]
@@ -428,6 +432,9 @@ def check(case, text):
             held_back and unprotected[0] < advised[0]
         ),
         "a request that refill-up-to rules out": "needs refill-up-to" in rounded_output,
+        "a grant that only an impossible amount stands against": any(
+            not case.may_go_straight(granted, at, held) for at, held in too_full
+        ),
         "a grant after such a request": re.search("needs.*granted", rounded_output, re.DOTALL),
     }
     return {kind for kind, is_covered in kinds.items() if is_covered}
@@ -459,8 +466,8 @@ def main():
             for kinds in pool.imap(functools.partial(check_seed, make_round), range(count)):
                 covered.update(kinds)
 
-    # A change to how rounds are drawn mustn't quietly stop reaching one of the 24 kinds.
-    assert len(covered) == 24 and min(covered.values()) >= 20, covered
+    # A change to how rounds are drawn mustn't quietly stop reaching one of the 25 kinds.
+    assert len(covered) == 25 and min(covered.values()) >= 20, covered
 
 
 if __name__ == "__main__":
