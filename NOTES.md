@@ -1,7 +1,7 @@
 # Notes
 
 ## Open questions about the spec
-- What should happen when a request for protection needs a refill with more left than `refill-up-to` allows? The ticket for that line doesn't say, and no card can do both. For now the request is NOT GRANTED, with the number that it needs, since that keeps rules 8 and 10. Letting protection override the line would break rule 10.
+None.
 
 ## Rules that must always hold
 1. Every street gets all the water that it asks for, even if that takes several trips.
@@ -15,15 +15,16 @@
 9. Each column of the table comes from the plan that its heading names, and "With this card" from the card's. So its figures are what a driver gets by following the card.
 10. The card never sends a driver to refill early with more left than `refill-up-to` allows, whatever is requested. That includes the full tank at the start.
 11. An accepted round has no filling point that no refill can use, and no street twice in a row.
+12. `refill-up-to` rules a request out only for an amount that's possible, as README.md defines it.
 
 ## Other rules
 - "Refilling only when empty" refills on the way to the next street when exactly 0 drums are left, and otherwise only when a street wants more than the tank has.
 - The round begins with a full tank at the start, and ends there. The drive back counts in the distance.
 - One street's demand says nothing about another's.
 - Apart from the granted requests and `refill-up-to`, the advice goes by distance alone. It may let a street wait more often than refilling only when empty would, and protecting one street may make another wait more often.
-- A plan keeps a request if it goes straight to a covered stop only when the risk of what's left is at most the limit, or no greater than a full tank's. That goes for each amount, so a request can cost something, or not be granted, even if the street's chance of waiting is already within its limit.
+- A plan keeps a request if it goes straight to a covered stop only when the risk of what's left is at most the limit, or no greater than a full tank's. That goes for each amount, apart from an impossible one above `refill-up-to`. So a request can cost something, or not be granted, even if the street's chance of waiting is already within its limit.
 - Requests are tried in the file's order. One is granted, whole, if some plan keeps it, those granted before it and `refill-up-to`, and the shortest such plan is no longer than refilling only when empty, by exact distances. One that isn't granted changes nothing, and the exit code is still 0.
-- A request isn't granted if any line of the card would have to say REFILL above `refill-up-to`, even for an amount that the odds rule out. The way to the first stop never stands against a request, since the tank is then full.
+- An amount that's possible can rule a request out, even if the card's own plan would never leave it. The way to the first stop never stands against a request, since the tank is then full.
 - "Without protection" keeps to `refill-up-to` too. "Refilling only when empty", and the trips for a street that has run the tank dry, don't depend on it.
 - `refill-up-to` takes whole drums from 0 to 100000, and changes nothing at or above the capacity. It's refused by its line if its number is missing, bad or above 100000, or if it's the second such line.
 - A request is refused by its line if its name is no stop, its limit is missing or bad, or it's the second for its street or the second `protect-all`.

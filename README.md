@@ -72,7 +72,7 @@ By distance alone, the card may send a nearly full tanker to queue for one drum,
 The card's plan is the shortest that keeps to the line, so it may be longer than without it, and choices at earlier stops may change too. A number at or above the capacity changes nothing.
 
 ## Protecting a street
-Without a request, the card goes by distance alone, within any `refill-up-to`. The *risk* of an amount is the chance that a stop wants more than that. Once a request is granted, the card sends the driver straight to a stop that it covers only if the risk of what he has left is at most the limit, or is no greater than a full tank's. Otherwise it says to refill. The card's plan is the shortest that keeps all the granted requests, so choices at earlier stops may change too.
+Without a request, the card goes by distance alone, within any `refill-up-to`. The *risk* of an amount is the chance that a stop wants more than that. Once a request is granted, the card sends the driver straight to a stop that it covers only if the risk of what he has left is at most the limit, or is no greater than a full tank's. Otherwise it says to refill, unless that much is above `refill-up-to` and can never be left. The card's plan is the shortest that keeps all the granted requests, so choices at earlier stops may change too.
 
 **Limits and chances go by visit.** A street that's visited twice has two rows in the table, and two visits can add up to more than its limit. With 10% at each, it may wait on up to 20% of days.
 
@@ -104,14 +104,16 @@ the card is followed by:
 
 "Adds" is measured from the plan with only the earlier granted requests.
 
-Protection never overrides `refill-up-to`, and "Without protection" keeps to that line too. A request that needs a refill with more left isn't granted. With `refill-up-to 2`, the first request above gets:
+Protection never overrides `refill-up-to`, and "Without protection" keeps to that line too. A request isn't granted if it needs a refill at a possible amount above the line, and it's told the largest such amount. With `refill-up-to 2`, the first request above gets:
 
     Bazaar Road: NOT GRANTED, needs refill-up-to 5 or more.
 
 With that number, it would still have to be paid for out of what the card saves.
 
+An amount is *possible* after a stop if a demand with a chance above 0 leaves it, when the tanker arrives either full or with an amount that's possible after the stop before. At the first stop it arrives full. This depends on no plan, request or `refill-up-to`. Above `refill-up-to`, the card always says to go straight. At or below it, a request goes by every amount, possible or not.
+
 ## What's proved, and what's only tested
-A *plan* says whether to refill before each stop, for each amount left. It *keeps* a request if it follows the rule under "Protecting a street" for every amount, even one that the odds rule out. That's stricter than having a chance of waiting within the limit. So a street that's already within its limit may still cost distance to protect, or have its request refused.
+A *plan* says whether to refill before each stop, for each amount left. It *keeps* a request if it follows the rule under "Protecting a street" for every possible amount, and for every other one up to `refill-up-to`. That's stricter than having a chance of waiting within the limit. So a street that's already within its limit may still cost distance to protect, or have its request refused.
 
 These are proved for every round that the program finishes. The proofs start after each line of the file is read, and stop before the card's lines are written and the figures are put in their table. They rely on the claims of Stet's own libraries.
 
@@ -132,6 +134,7 @@ Requests (src/granting.stet):
 - At each stop that a granted request covers, the chance of waiting is at most the limit, or a full tank's risk if that's greater.
 - A request is granted just when some plan keeps it, those granted before it and `refill-up-to`, and is no longer than refilling only when empty.
 - What a request adds, or how far it goes over, is worked out exactly. If it needs a higher `refill-up-to`, the number is the least with which a plan can keep it.
+- `refill-up-to` rules a request out only if it needs a refill at a possible amount above the line, and the number that it's told is such an amount.
 
 The figures:
 - Before rounding, a plan's expected distance and each street's chance of waiting are exact, by the definitions in src/distance.stet and src/waiting.stet. A chance is from 0 to 1.
@@ -139,7 +142,7 @@ The figures:
 - If a street might wait, its chance is never written as zero, with or without `--exact`. If it might not, its chance is never rounded to 100% (src/report.stet).
 
 Only tested:
-- That the definitions of expected distance and chance of waiting are the right ones. Both are compared with a model that drives every possible day of small rounds, a drum at a time.
+- That the definitions of expected distance, chance of waiting and possible amount are the right ones. They're compared with a model that drives every possible day of small rounds, a drum at a time.
 - Reading each line, matching names (and so which stops a request covers), keeping the stops, filling points and requests in the file's order, refusing mistakes in a line and misspelled names, and accepting every round that has none.
 - That each capacity from 1 to 100000 is read as written, and any other is refused by its line.
 - Reading the number in `refill-up-to`, and refusing a bad one or a second such line.

@@ -149,8 +149,11 @@ spec fn are_best(choices: [Bool], round: Round, requests: [Request], at: Int) ->
   0 <= at < round.stops.size
     and choices.size == round.capacity + 1
     and every held, refills in choices {
-      (refills or not must_refill(round, requests, at, held))
-        and not (refills and is_too_full(round, at, held))
+      (if is_too_full(round, at, held) {
+        not refills
+      } else {
+        refills or not must_refill(round, requests, at, held)
+      })
         and expected_if(refills, round, at, least_from(round, requests, at + 1), held)
           == least_from(round, requests, at)[held]
     }

@@ -2,7 +2,7 @@
 import ./advice { advise, is_allowed, is_shortest, least_distance }
 import ./distance { MeasuredPlan, expected_distance, expected_from, is_scaled }
 import ./fraction { Fraction }
-import ./possible { is_possible }
+import ./possible { is_possible, possible_amounts }
 import ./protection { can_be_kept, limits_waiting, must_refill, needs_up_to }
 import ./round { Plan, Request, Round, refill_when_empty }
 import ./tank { Drums }
@@ -93,6 +93,9 @@ pub fn decide(round: Round) -> Decision {
   usual = MeasuredPlan { distance: expected_distance(round, when_empty), plan: when_empty }
   unprotected = advise(round, [])
 
+  // Only a request needs these, and they're the same for each.
+  amounts = if round.requests.is_empty() { [] } else { possible_amounts(round) }
+
   var advised = unprotected, granted = List<Request>(), verdicts = List<Verdict>()
   for at, request in round.requests {
     invariant identical(granted[..], granted_among(round, at))
@@ -105,7 +108,7 @@ pub fn decide(round: Round) -> Decision {
       if verdict is :granted(_) { granted.has(round.requests[earlier]) }
     }
 
-    if protection.higher_up_to(round, request) is some(needed) {
+    if protection.higher_up_to(round, request, amounts) is some(needed) {
       verdicts.push(:ruled_out(needed))
       continue
     }

@@ -1,5 +1,6 @@
 // What a request for protection asks of a plan.
 import ./fraction { Fraction }
+import ./possible { are_possible, is_possible }
 import ./round { Chance, Odds, Plan, Request, Round, fits, is_too_full }
 import ./tank { Capacity, Drums }
 import ./waiting { is_chance_of_waiting, uncovered }
@@ -25,11 +26,19 @@ pub spec fn must_refill(round: Round, requests: [Request], at: Int, held: Int) -
   }
 }
 
-// A plan keeps the requests if it refills wherever they say that it must.
+// The same, unless the amount is above `refill-up-to` and can never be left.
+spec fn is_binding(round: Round, requests: [Request], at: Int, held: Int) -> Bool {
+  require 0 <= at < round.stops.size
+
+  must_refill(round, requests, at, held)
+    and (is_possible(round.capacity, round.stops, at, held) or not is_too_full(round, at, held))
+}
+
+// A plan keeps the requests if it refills wherever they're binding.
 pub spec fn keeps_all(plan: [List<Bool>], round: Round, requests: [Request]) -> Bool {
   fits(plan, round) and every at in 0..round.stops.size {
     every held in 0..=round.capacity {
-      if must_refill(round, requests, at, held) { plan[at][held] }
+      if is_binding(round, requests, at, held) { plan[at][held] }
     }
   }
 }
@@ -38,7 +47,7 @@ pub spec fn keeps_all(plan: [List<Bool>], round: Round, requests: [Request]) -> 
 pub spec fn can_be_kept(round: Round, requests: [Request]) -> Bool {
   every at in 0..round.stops.size {
     every held in 0..=round.capacity {
-      not (must_refill(round, requests, at, held) and is_too_full(round, at, held))
+      not (is_binding(round, requests, at, held) and is_too_full(round, at, held))
     }
   }
 }
@@ -51,7 +60,8 @@ pub spec fn needs_up_to(request: Request, round: Round, drums: Drums) -> Bool {
 }
 
 // Returns the `refill-up-to` that a request needs, if the round's is too low for it.
-pub fn higher_up_to(round: Round, request: Request) -> Drums? {
+pub fn higher_up_to(round: Round, request: Request, possible: [List<Bool>]) -> Drums? {
+  proved require are_possible(possible, round)
   claim (result is none) == can_be_kept(round, [request])
   claim if result is some(drums) { needs_up_to(request, round, drums) }
 
@@ -70,6 +80,7 @@ pub fn higher_up_to(round: Round, request: Request) -> Drums? {
       invariant needed == round.refill_up_to or is_forced_with(round, request, needed)
       invariant none_forced(round, request, at, needed, held - 1)
 
+      if not possible[at][held] { continue }
       if forces_refill(request.limit, round.capacity, round.stops[at].odds, held) { needed = held }
     }
   }
@@ -77,16 +88,21 @@ pub fn higher_up_to(round: Round, request: Request) -> Drums? {
   if needed > round.refill_up_to { needed } else { none }
 }
 
-// Whether a request forces a refill with `held` drums, on the way to some stop after the first.
+// Whether a request forces a refill with `held` drums, on the way to some stop after the first
+// where that amount is possible.
 spec fn is_forced_with(round: Round, request: Request, held: Int) -> Bool {
-  0 <= held <= round.capacity
-    and any at in 1..round.stops.size { must_refill(round, [request], at, held) }
+  0 <= held <= round.capacity and any at in 1..round.stops.size {
+    is_possible(round.capacity, round.stops, at, held) and must_refill(round, [request], at, held)
+  }
 }
 
 // Whether it forces none on the way to stop `at`, with more than `low` drums and at most `high`.
 spec fn none_forced(round: Round, request: Request, at: Int, low: Int, high: Int) -> Bool {
-  0 <= at < round.stops.size
-    and every held in low + 1..=high { not must_refill(round, [request], at, held) }
+  0 <= at < round.stops.size and every held in low + 1..=high {
+    if is_possible(round.capacity, round.stops, at, held) {
+      not must_refill(round, [request], at, held)
+    }
+  }
 }
 
 // Says, for each amount in the tank, whether the driver must refill on the way to stop `at`.
@@ -174,7 +190,9 @@ proof fn one_stop_is_limited(plan: Plan, round: Round, limit: Chance, at: Int, c
   require fits(plan, round), 0 <= at < round.stops.size
   require is_chance_of_waiting(chance, round, plan, at)
   require every held, refills in plan[at] {
-    refills or allows_straight(limit, round.capacity, round.stops[at].odds, held)
+    if is_possible(round.capacity, round.stops, at, held) {
+      refills or allows_straight(limit, round.capacity, round.stops[at].odds, held)
+    }
   }
 
   claim is_low_enough(chance, limit, round.capacity, round.stops[at].odds)

@@ -1,6 +1,7 @@
 import ./model {
   RequestSketches, Sketch, leaves_a_choice, may_go_straight, request_for, round_with, stop_with,
 }
+import ./possible { possible_amounts }
 
 // The forced refills before a lone stop, with a tank of 3. Each limit is a fraction.
 fn forced_for(demands: [(Int, Int)], limits: [(Int, Int)]) -> List<Bool> {
@@ -46,10 +47,12 @@ test "a refill is forced just where the model rules out going straight" (
   }
 }
 
-// What a request for no waiting at some stops needs, with a tank of 9. They want 8, 3, 6 and 4.
+// What a request for no waiting at some stops needs, with a tank of 9. They want anything up to
+// 8, 3, 6 and 4.
 fn needed_for(stops: [Int], refill_up_to: Drums) -> Drums? {
-  round = round_with(9, [8, 3, 6, 4].map(drums => stop_with([(drums, 1)], 1, 1, 1)), 1)
-  higher_up_to(Round { ..round, refill_up_to }, request_for(stops, 0, 1))
+  demands = [8, 3, 6, 4].map(most => List.filled_by(most + 1, drums => (drums, 1)))
+  round = round_with(9, demands.map(each => stop_with(each, 1, 1, 1)), 1)
+  higher_up_to(Round { ..round, refill_up_to }, request_for(stops, 0, 1), possible_amounts(round))
 }
 
 test "a request needs `refill-up-to` to reach the most that it refills with, at any stop" {
@@ -72,6 +75,7 @@ test "a request needs the least `refill-up-to` that leaves the model a choice" (
   for request in round.requests {
     var least = copy round
     while not leaves_a_choice(least, [request]) { least.refill_up_to += 1 }
-    expect higher_up_to(round, request) == if least == round { none } else { least.refill_up_to }
+    expect higher_up_to(round, request, possible_amounts(round))
+      == if least == round { none } else { least.refill_up_to }
   }
 }

@@ -38,7 +38,7 @@ test "the card and each column have their own plan, in a round where all three d
 }
 
 test "a request that `refill-up-to` rules out is told the number that it needs" {
-  stop = stop_with([(3, 1)], 1, 1, 1)
+  stop = stop_with([(2, 1), (3, 1)], 1, 1, 1)
   requests = [request_for([1], 0, 1), Request { ..request_for([0, 1], 0, 1), street: none }]
   expect text(Round { ..round_with(4, [stop, stop], 0), requests, refill_up_to: 1 }, :rounded)
     .ends_with("""

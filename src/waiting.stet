@@ -4,6 +4,7 @@
 // up the days backward from one street. The code goes forward, to do every street in one pass.
 import big { Integer }
 import ./fraction { Fraction }
+import ./possible { is_possible }
 import ./round { Demand, Plan, Round, Stop, fits }
 import ./tank { Capacity, Drums }
 
@@ -154,7 +155,10 @@ pub proof fn chance_is_within_worst_risk(
   require fits(plan, round), 0 <= street < round.stops.size
   require is_chance_of_waiting(chance, round, plan, street)
   require every held, refills in plan[street] {
-    uncovered(round.stops[street].odds.demands, if refills { round.capacity } else { held }) <= most
+    brought = if refills { round.capacity } else { held }
+    if is_possible(round.capacity, round.stops, street, held) {
+      uncovered(round.stops[street].odds.demands, brought) <= most
+    }
   }
 
   claim chance.numerator.value() * round.stops[street].odds.total

@@ -51,6 +51,7 @@ awk '/ left: +REFILL/ { found = 1; if (($2 == "to" ? $3 : $1) > 99) over = 1 } E
 grep -q '^Street 6: NOT GRANTED, needs refill-up-to 349 or more\.$' out
 grep -q '^Street 1: granted' out
 
+# The largest tank never gets low enough to need a refill.
 plan 6 100000 'refill-up-to 0
 protect-all 0%'
-grep -q '^Every street: NOT GRANTED, needs refill-up-to 299 or more\.$' out
+grep -q '^Every street: granted, adds 0\.000 km\.$' out

@@ -103,9 +103,14 @@ proof fn waits_within_worst_risk(
   most: Int,
 ) {
   require fits(plan, round), 0 <= at <= street < round.stops.size
-  require are_up_to(waits_from(round, plan, street, street), most)
+  require are_up_to_if_possible(waits_from(round, plan, street, street), most, round, street)
   decreases street - at
-  claim are_up_to(waits_from(round, plan, street, at), most * all_days(round, street - 1, at))
+  claim are_up_to_if_possible(
+    waits_from(round, plan, street, at),
+    most * all_days(round, street - 1, at),
+    round,
+    at,
+  )
 
   demands = round.stops[at].odds.demands
   if at < street {
@@ -113,10 +118,44 @@ proof fn waits_within_worst_risk(
     onward = waits_from(round, plan, street, at + 1)
     bound = most * all_days(round, street - 1, at + 1)
     prove every held in 0..=round.capacity {
-      0 <= carried(round.capacity, demands, held, onward) <= round.stops[at].odds.total * bound
+      if held == round.capacity or is_possible(round.capacity, round.stops, at, held) {
+        carried(round.capacity, demands, held, onward) <= round.stops[at].odds.total * bound
+      }
     } by {
-      carried_is_bounded(round.capacity, demands, held, onward, bound)
+      if held == round.capacity or is_possible(round.capacity, round.stops, at, held) {
+        carried_is_within_worst(round.capacity, demands, held, onward, bound)
+      }
     }
+  }
+}
+
+// Whether no amount that's possible on setting out for stop `at` has a weight above `most`.
+spec fn are_up_to_if_possible(weights: [Int], most: Int, round: Round, at: Int) -> Bool {
+  every held, weight in weights {
+    if is_possible(round.capacity, round.stops, at, held) { weight <= most }
+  }
+}
+
+// A demand with no chance adds nothing, so it doesn't matter what it would leave.
+proof fn carried_is_within_worst(
+  capacity: Capacity,
+  demands: [Demand],
+  held: Int,
+  onward: [Int],
+  most: Int,
+) {
+  require 0 <= held <= capacity, onward.size == capacity + 1
+  require every demand in demands {
+    if demand.weight > 0 {
+      onward[tank.left_after(capacity, held, demand.drums)] <= most
+    }
+  }
+
+  decreases demands.size
+  claim carried(capacity, demands, held, onward) <= demands.sum(demand => demand.weight) * most
+
+  if demands.size > 0 {
+    carried_is_within_worst(capacity, demands[..demands.size - 1], held, onward, most)
   }
 }
 
