@@ -1051,6 +1051,125 @@ test "the `refill-up-to` that a request needs is an amount that can be left" wit
   })
 }
 
+test "a zero-width space after a stop's name gets the usual card" with scenarios {
+  round = example.utf8_lossy().replace("stop Bazaar Road", "stop Bazaar Road\u{200b}")
+  with_tool(() => {
+    expect run_command("-", input: round) == CommandResult {
+      stdout: """
+        DRIVER'S CARD
+
+        Start at Depot with a full tank of 12 drums.
+        Go straight to Luz Church Road.
+
+        1. Luz Church Road
+           If you run dry before the street is served, refill at Depot and come back.
+           0 to 12 drums left:  Go straight to Kutchery Road.
+
+        2. Kutchery Road
+           If you run dry before the street is served, refill at Canal Bank and come back.
+           0 to 1 drums left:   REFILL at Canal Bank, then go to Bazaar Road\u{200b}.
+           2 to 12 drums left:  Go straight to Bazaar Road\u{200b}.
+
+        3. Bazaar Road\u{200b}
+           If you run dry before the street is served, refill at Canal Bank and come back.
+           0 to 3 drums left:   REFILL at Canal Bank, then go to Nochikuppam.
+           4 to 12 drums left:  Go straight to Nochikuppam.
+
+        4. Nochikuppam
+           If you run dry before the street is served, refill at Canal Bank and come back.
+           When the street is served, return to Depot.
+
+        WHAT TO EXPECT                  With this card  Refilling only when empty
+
+        Expected distance                    11.686 km                  12.439 km
+
+        Chance of waiting for a refill
+        1. Luz Church Road                          0%                         0%
+        2. Kutchery Road                          7.5%                       7.5%
+        3. Bazaar Road\u{200b}                           39.2%                      54.2%
+        4. Nochikuppam                           17.0%                      39.8%
+
+        """,
+    }
+  })
+}
+
+test "invisible characters don't matter in a distance or a request" with scenarios {
+  round = """
+    capacity 10
+    start Depot
+    fill Lake
+    refill-up-to 4
+    stop A: 7 at 10%, 10 at 90%
+    stop Clinic: 1 at 90%, 8 at 10%
+    stop B: 2 at 100%
+    distance De\u{ad}pot <-> A: 3
+    distance A <-> Cli\u{200c}nic: 1
+    distance Clinic <-> B: 1
+    distance B <-> Depot: 3
+    distance Lake <-> A: 1
+    distance \u{2060}Lake <-> Clinic: 1
+    distance Lake <-> B: 1
+    protect Clinic\u{200e}: 0%
+    """
+
+  with_tool(() => {
+    expect run_command("-", input: round) == CommandResult {
+      stdout: """
+        DRIVER'S CARD
+
+        Start at Depot with a full tank of 10 drums.
+        Go straight to A.
+
+        1. A
+           If you run dry before the street is served, refill at Lake and come back.
+           0 to 2 drums left:   REFILL at Lake, then go to Clinic.
+           3 to 10 drums left:  Go straight to Clinic.
+
+        2. Clinic
+           If you run dry before the street is served, refill at Lake and come back.
+           0 to 1 drums left:   REFILL at Lake, then go to B.
+           2 to 10 drums left:  Go straight to B.
+
+        3. B
+           If you run dry before the street is served, refill at Lake and come back.
+           When the street is served, return to Depot.
+
+        WHAT TO EXPECT                  With this card  Without protection  Refilling only when empty
+
+        Expected distance                     8.920 km            8.920 km                   8.920 km
+
+        Chance of waiting for a refill
+        1. A                                        0%                  0%                         0%
+        2. Clinic                                 1.0%                1.0%                       1.0%
+        3. B                                        0%                  0%                         0%
+
+        PROTECTION
+        Clinic: NOT GRANTED, 0.080 km longer than refilling only when empty.
+
+        """,
+    }
+  })
+}
+
+test "an invisible character doesn't hide a street that comes twice in a row" with scenarios {
+  round = """
+    capacity 10
+    start Depot
+    stop Temple Street: 4 at 50%, 6 at 50%
+    # New odds
+    distance Depot <-> Temple Street: 2
+    stop TEMPLE \u{200b} Street: 5 at 100%
+    """
+
+  with_tool(() => {
+    expect run_command("-", input: round) == CommandResult {
+      exit_code: 1,
+      stderr: "refill: -: line 6: TEMPLE \u{200b} Street is a stop twice in a row\n",
+    }
+  })
+}
+
 test "a missing file or a wrong command line exits with 2" with scenarios {
   with_tool(() => {
     expect run_command("none")
