@@ -103,6 +103,95 @@ test "a name may be in Tamil or have punctuation, but can't control the terminal
   expect parse(sample.replace("First St", "A\u{1b}[2J")).stops[0].name == "A\u{fffd}[2J"
 }
 
+// The ranges of Unicode's Default_Ignorable_Code_Point, from its DerivedCoreProperties.txt.
+const ignorable_ranges: List<(u32, u32)> = [
+  (0xad, 0xad),
+  (0x34f, 0x34f),
+  (0x61c, 0x61c),
+  (0x115f, 0x1160),
+  (0x17b4, 0x17b5),
+  (0x180b, 0x180f),
+  (0x200b, 0x200f),
+  (0x202a, 0x202e),
+  (0x2060, 0x206f),
+  (0x3164, 0x3164),
+  (0xfe00, 0xfe0f),
+  (0xfeff, 0xfeff),
+  (0xffa0, 0xffa0),
+  (0xfff0, 0xfff8),
+  (0x1bca0, 0x1bca3),
+  (0x1d173, 0x1d17a),
+  (0xe0000, 0xe0fff),
+]
+
+fn character(code: u32) -> Char { Char.of(code) else panic("it's no surrogate") }
+
+// The same round, without the names that it prints.
+fn unnamed(take round: Round) -> Round {
+  var bare = Round { ..round, start: "" }
+  for edit request in bare.requests { request.street = none }
+  for edit stop in bare.stops {
+    stop.name = ""
+    stop.early.point = ""
+    stop.emergency.point = ""
+  }
+
+  bare
+}
+
+test "an invisible character changes nothing, wherever it is in any one use of a name" (
+  pick: u16,
+  is_spaced: Bool,
+) {
+  (low, high) = ignorable_ranges[Int(pick) % ignorable_ranges.size]
+  mark = character(low + pick % (high - low + 1))
+  name = each("Depot", "Lake", "First St", "Second St")
+  text = "{sample}\nprotect First St: 5%\nprotect Second St: 0%"
+  pieces = text.split_text(name).list()
+  for at in 0..=name.size {
+    // Spaces around it would split a word, so they only go at an end, or beside another space.
+    is_at_gap = at == 0 or at == name.size or name[at] == ' '
+    inserted = if is_spaced and is_at_gap { " {mark} {mark}\t" } else { "{mark}" }
+    marked = name[..at] + inserted + name[at..]
+    for slip in 1..pieces.size {
+      pasted = pieces[..slip].join(name) + marked + pieces[slip..].join(name)
+      expect unnamed(parse(pasted)) == unnamed(parse(text))
+    }
+  }
+}
+
+test "just Unicode's invisible characters are ignored, and they're no name by themselves" {
+  for (low, high) in ignorable_ranges {
+    for code in low..=high {
+      expect refusal("fill {character(code)}") == (1, "a place needs a name")
+    }
+
+    for code in [low - 1, high + 1] { expect Place("A{character(code)}B").key != Place("AB").key }
+  }
+
+  blank = "\u{200b} \u{200e}"
+  for line in ["stop {blank}: 1 at 100%", "distance Lake -> {blank}: 1", "protect {blank}: 0%"] {
+    expect refusal_of_line(line) == "a place needs a name"
+  }
+}
+
+test "an invisible character doesn't hide a repeat, or keep an accent from its letter" {
+  expect refusal_of_line("distance La\u{ad}ke -> First St: 1")
+    == "the distance from La\u{ad}ke to First St is given twice"
+  expect refusal("protect Caf\u{e9}: 0%\nprotect Cafe\u{34f}\u{301}: 0%")
+    == (2, "`protect Cafe\u{34f}\u{301}` is given twice")
+}
+
+test "a name keeps its joiners, but no name or message has a direction mark or a control" {
+  joined = "லக்\u{200c}ஷ்மி \u{200d}"
+  expect parse(sample.replace("First St", joined)).stops[0].name == joined
+
+  mark = each("\u{200e}", "\u{202e}", "\u{1b}")
+  expect parse(sample.replace("First St", "A{mark}")).stops[0].name == "A\u{fffd}"
+  expect refusal_of_line("protect A{mark}: 0%") == "A\u{fffd} isn't a stop"
+  expect refusal_of_line("refill-up-to 1{mark}") == "`1\u{fffd}` isn't a whole number of drums"
+}
+
 test "a street may be visited twice, and may be a filling point" {
   round = parse("{sample}\nstop First St: 1 at 100%\nfill Second St")
   expect round.stops.map(stop => stop.direct) == [1000, 500, 500]
