@@ -38,7 +38,8 @@ None.
 - A street that takes exactly what's left doesn't wait. One that waits for several trips counts as waiting once.
 - Distances are rounded to the metre and chances to 0.1%, with a half going up. A chance that would round to 0% or 100% without being so is shown as `<0.1%` or `>99.9%`.
 - A figure under PROTECTION is subtracted exactly and then rounded, so it may be a metre off the difference of two printed ones. If it would round to 0.000 without being zero, it's shown as `<0.001 km`.
-- Capitals and extra spaces don't matter in a name, and a name can't have `->` in it. Invisible characters do matter, such as a zero-width space that was pasted in. A control character or a direction mark is printed as U+FFFD.
+- Capitals and extra spaces don't matter in a name, and a name can't have `->` in it. A control character or a direction mark is printed as U+FFFD, and other invisible characters as they were typed.
+- Invisible characters are ignored only in names. In a keyword or a number, they're a mistake.
 - Only a whole line can be a comment. Elsewhere `#` is ordinary text, as in `stop #4, Block B: 1 at 100%`.
 - A street may also be a filling point.
 - A line ends at any of Unicode's line breaks: LF, CR LF, a lone CR, a vertical tab, a form feed, U+0085, U+2028 or U+2029.

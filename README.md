@@ -58,6 +58,8 @@ It exits with 1 for a mistake in the round, 2 for a wrong option or a file that 
 | `protect-all 25%` | The same, for every stop. A round may have one. |
 | `refill-up-to 6` | The card says REFILL only where 6 drums or fewer are left. The number is from 0 to 100000. A round may have one, anywhere in the file. |
 
+Wherever names are matched, the characters that Unicode calls default ignorable are ignored, such as zero-width spaces, joiners, soft hyphens and direction marks. So are any extra spaces that this leaves. A name with nothing else in it is refused as missing.
+
 The round may come back to a street after another one, and the start may be the first or the last stop. **One name is always one place,** so give two streets that share a name different names here. Otherwise they share their distances, and the card may name a filling point that's across town.
 
 Give the distance of each leg of the round, including the way home. Each stop also needs a filling point that it can go to and come back from, and each leg needs one that it can go by. Distances are used as given, so a filling point isn't considered where its distances are left out. But the round is refused unless each filling point has both distances for at least one refill: on the way to a stop, or from a stop and back. It needn't ever be the best choice. The way home doesn't count, and a place is 0 km from itself.

@@ -1,5 +1,6 @@
 // The dispatcher's distances, and the choice of a filling point. Distances are used as they're
 // given: none is worked out from the others.
+import printf
 import unicode
 import ./mistake { Mistake }
 import ./round { Metres, Refill }
@@ -7,10 +8,23 @@ import ./round { Metres, Refill }
 // Any two of these add up to a number of Metres.
 pub type RoadLength = Metres where it <= 1 << 55
 
-// Two places are the same if their keys are, so that capitals don't matter.
+// Two places are the same if their keys are, so that capitals and invisible characters don't
+// matter.
 pub type Place { pub readonly name: Text, pub readonly key: Text }
 
-pub fn Place.new(name: Str) -> Place { Place { name, key: unicode.name_key(name) } }
+// Names are printed to a terminal, so control characters and direction marks are replaced. The key
+// has to drop its invisible characters before that, or a direction mark would become visible.
+pub fn Place.new(typed: Str) -> Place {
+  Place {
+    name: printf.replace_control_chars(typed),
+    key: unicode.name_key(printf.replace_control_chars(without_invisibles(typed))),
+  }
+}
+
+// It also drops any extra spaces that they leave.
+fn without_invisibles(name: Str) -> Text {
+  unicode.split_where(name, unicode.is_default_ignorable).join("").words().list().join(" ")
+}
 
 pub type Roads { lengths: Map<(Text, Text), RoadLength> = Map() }
 

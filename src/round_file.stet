@@ -40,7 +40,10 @@ type Draft {
 pub fn parse(text: Str) -> Round {
   var draft = Draft {}
   for index, line in split_lines(text) {
-    draft.add_line(index + 1, single_spaced(line)) catch e { fail Mistake { ..e, line: index + 1 } }
+    draft.add_line(index + 1, single_spaced(line)) catch e {
+      // The message may quote the line, and is printed to a terminal.
+      fail Mistake { message: printf.replace_control_chars(e.message), line: index + 1 }
+    }
   }
 
   draft.round()
@@ -56,15 +59,14 @@ fn ends_line(char: Char) -> Bool {
   char is '\r' | '\u{b}' | '\u{c}' | '\u{85}' | '\u{2028}' | '\u{2029}'
 }
 
-// Tabs and no-break spaces count as spaces. Other control characters are replaced, since names are
-// printed to a terminal.
+// Tabs and no-break spaces count as spaces.
 fn single_spaced(line: Str) -> Text {
   var spaced = ""
   for char in line.chars {
     spaced.push_char(if char.is_space() { ' ' } else { char })
   }
 
-  printf.replace_control_chars(spaced.words().list().join(" "))
+  spaced.words().list().join(" ")
 }
 
 fn Draft.add_line(edit self, number: Int, line: Str) {
@@ -136,10 +138,10 @@ fn parse_refill_up_to(text: Str) -> Drums {
 }
 
 fn parse_place(text: Str) -> Place {
-  name = text.trim()
-  if name.is_empty() { fail Mistake { message: "a place needs a name" } }
-  if name.contains("->") { fail Mistake { message: "a name can't have `->` in it" } }
-  Place(name)
+  place = Place(text.trim())
+  if place.key.is_empty() { fail Mistake { message: "a place needs a name" } }
+  if place.name.contains("->") { fail Mistake { message: "a name can't have `->` in it" } }
+  place
 }
 
 fn parse_stop(text: Str) -> StopLine {

@@ -337,9 +337,11 @@ test "what's missing is named, and never guessed" {
 }
 
 test "a filling point that's meant to be a street isn't dropped for how it's written" {
-  name = each("Secnd St", "Second St # has a tap", "First St, Second St", "Second St\u{200b}")
+  name = each("Secnd St", "Second St # has a tap", "First St, Second St")
   expect refusal("{sample}\nfill {name}")
     == (none, "the filling point {name} isn't a stop, and no distance is given to or from it")
+  expect parse("{sample}\nfill Second St\u{200b}").stops[1].emergency
+    == Refill { point: "Second St\u{200b}", length: 0 }
 }
 
 test "a filling point is accepted just if some refill can use it, whichever distances it has" {
