@@ -103,6 +103,8 @@ pub fn decide(round: Round) -> Decision {
     invariant advised.distance.numerator.value() == least_distance(round, granted)
     invariant least_distance(round, granted) <= usual_distance(round)
     invariant verdicts.size == at
+
+    // Each verdict so far is right, and a request that was granted stays among those that are kept.
     invariant every earlier, verdict in verdicts { verdict.is_for(round, earlier) }
     invariant every earlier, verdict in verdicts {
       if verdict is :granted(_) { granted.has(round.requests[earlier]) }

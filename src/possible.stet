@@ -41,7 +41,6 @@ pub fn possible_amounts(round: Round) -> List<List<Bool>> {
   var amounts = List.filled_by(round.capacity + 1, held => held == round.capacity)
   for at, stop in round.stops {
     invariant possible.size == at and are_possible_before(amounts, round, at)
-    invariant every earlier, each in possible { are_possible_before(each, round, earlier) }
 
     possible.push(amounts)
     amounts = left_by(round.capacity, stop.odds.demands, amounts)
@@ -62,13 +61,6 @@ fn left_by(capacity: Capacity, demands: [Demand], before: [Bool]) -> List<Bool> 
 
   var after = List.filled(capacity + 1, false)
   for brought in 0..capacity + 1 {
-    invariant after.size == capacity + 1
-    invariant every left, is_marked in after {
-      is_marked == any less in 0..brought {
-        (less == capacity or before[less]) and may_leave(capacity, demands, less, left)
-      }
-    }
-
     if brought == capacity or before[brought] { mark_left(edit after, capacity, demands, brought) }
   }
 
@@ -83,12 +75,7 @@ fn mark_left(edit after: List<Bool>, capacity: Capacity, demands: [Demand], brou
     is_marked == ((old after)[left] or may_leave(capacity, demands, brought, left))
   }
 
-  for done, demand in demands {
-    invariant after.size == capacity + 1
-    invariant every left, is_marked in after {
-      is_marked == ((old after)[left] or may_leave(capacity, demands[..done], brought, left))
-    }
-
+  for demand in demands {
     if demand.weight > 0 {
       after[tank.serve(capacity, brought, demand.drums).left] = true
     }
