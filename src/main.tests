@@ -1,6 +1,8 @@
 // These tests run the real main on a simulated machine.
 import server/scenarios { CommandResult, run_command, start_command }
 
+with scenarios
+
 const example: [u8] = embed "../examples/mylapore.txt"
 const example_output: [u8] = embed "../examples/mylapore.out"
 
@@ -21,41 +23,51 @@ fn with_tool(scene: fn()) {
   scenarios.run(main, autostart: false, files: files, scene)
 }
 
-test "the example round" with scenarios {
-  with_tool(() => {
-    expect run_command("round") == CommandResult { stdout: example_output.utf8_lossy() }
-  })
+fn run(arguments: Str, input: Str = "") -> CommandResult {
+  var outcome = CommandResult {}
+  with_tool(() => { outcome = run_command(arguments, input) })
+  outcome
 }
 
-test "exact figures for a round that's worked by hand, from standard input" with scenarios {
-  with_tool(() => {
-    expect run_command("--exact -", input: two_streets) == CommandResult {
-      stdout: """
-        DRIVER'S CARD
+// Gives the round on standard input.
+fn run_round(round: Str, options: Str = "") -> CommandResult { run("{options} -", round) }
 
-        Start at Depot with a full tank of 2 drums.
-        Go straight to A.
+// A mistake in a round exits with 1, and prints no card.
+fn refused(message: Str, file: Str = "-") -> CommandResult {
+  CommandResult { exit_code: 1, stderr: "refill: {file}: {message}\n" }
+}
 
-        1. A
-           If you run dry before the street is served, refill at Depot and come back.
-           0 to 1 drums left:  REFILL at Depot, then go to B.
-           2 drums left:       Go straight to B.
+test "the example round" {
+  expect run("round") == CommandResult { stdout: example_output.utf8_lossy() }
+}
 
-        2. B
-           If you run dry before the street is served, refill at Depot and come back.
-           When the street is served, return to Depot.
+test "exact figures for a round that's worked by hand, from standard input" {
+  expect run_round(two_streets, "--exact") == CommandResult {
+    stdout: """
+      DRIVER'S CARD
 
-        WHAT TO EXPECT                  With this card  Refilling only when empty
+      Start at Depot with a full tank of 2 drums.
+      Go straight to A.
 
-        Expected distance                         6 km                    19/3 km
+      1. A
+         If you run dry before the street is served, refill at Depot and come back.
+         0 to 1 drums left:  REFILL at Depot, then go to B.
+         2 drums left:       Go straight to B.
 
-        Chance of waiting for a refill
-        1. A                                         0                          0
-        2. B                                         0                        1/3
+      2. B
+         If you run dry before the street is served, refill at Depot and come back.
+         When the street is served, return to Depot.
 
-        """,
-    }
-  })
+      WHAT TO EXPECT                  With this card  Refilling only when empty
+
+      Expected distance                         6 km                    19/3 km
+
+      Chance of waiting for a refill
+      1. A                                         0                          0
+      2. B                                         0                        1/3
+
+      """,
+  }
 }
 
 // Temple Street takes the whole tank on half of all days.
@@ -72,38 +84,36 @@ const temple_round = """
   distance Lake <-> Market Lane: 1.5
   """
 
-test "a driver who serves a street with his last drum isn't told to come back" with scenarios {
-  with_tool(() => {
-    expect run_command("-", input: temple_round) == CommandResult {
-      stdout: """
-        DRIVER'S CARD
+test "a driver who serves a street with his last drum isn't told to come back" {
+  expect run_round(temple_round) == CommandResult {
+    stdout: """
+      DRIVER'S CARD
 
-        Start at Depot with a full tank of 6 drums.
-        Go straight to Temple Street.
+      Start at Depot with a full tank of 6 drums.
+      Go straight to Temple Street.
 
-        1. Temple Street
-           If you run dry before the street is served, refill at Lake and come back.
-           0 to 2 drums left:  REFILL at Lake, then go to Market Lane.
-           3 to 6 drums left:  Go straight to Market Lane.
+      1. Temple Street
+         If you run dry before the street is served, refill at Lake and come back.
+         0 to 2 drums left:  REFILL at Lake, then go to Market Lane.
+         3 to 6 drums left:  Go straight to Market Lane.
 
-        2. Market Lane
-           If you run dry before the street is served, refill at Lake and come back.
-           When the street is served, return to Depot.
+      2. Market Lane
+         If you run dry before the street is served, refill at Lake and come back.
+         When the street is served, return to Depot.
 
-        WHAT TO EXPECT                  With this card  Refilling only when empty
+      WHAT TO EXPECT                  With this card  Refilling only when empty
 
-        Expected distance                     7.125 km                   7.125 km
+      Expected distance                     7.125 km                   7.125 km
 
-        Chance of waiting for a refill
-        1. Temple Street                            0%                         0%
-        2. Market Lane                           12.5%                      12.5%
+      Chance of waiting for a refill
+      1. Temple Street                            0%                         0%
+      2. Market Lane                           12.5%                      12.5%
 
-        """,
-    }
-  })
+      """,
+  }
 }
 
-test "a street that's a filling point waits if it wants more than was brought" with scenarios {
+test "a street that's a filling point waits if it wants more than was brought" {
   round = """
     capacity 4
     start Depot
@@ -112,31 +122,29 @@ test "a street that's a filling point waits if it wants more than was brought" w
     distance Depot <-> Lake Road: 2
     """
 
-  with_tool(() => {
-    expect run_command("-", input: round) == CommandResult {
-      stdout: """
-        DRIVER'S CARD
+  expect run_round(round) == CommandResult {
+    stdout: """
+      DRIVER'S CARD
 
-        Start at Depot with a full tank of 4 drums.
-        Go straight to Lake Road.
+      Start at Depot with a full tank of 4 drums.
+      Go straight to Lake Road.
 
-        1. Lake Road
-           If you run dry before the street is served, refill at Lake Road and come back.
-           When the street is served, return to Depot.
+      1. Lake Road
+         If you run dry before the street is served, refill at Lake Road and come back.
+         When the street is served, return to Depot.
 
-        WHAT TO EXPECT                  With this card  Refilling only when empty
+      WHAT TO EXPECT                  With this card  Refilling only when empty
 
-        Expected distance                     4.000 km                   4.000 km
+      Expected distance                     4.000 km                   4.000 km
 
-        Chance of waiting for a refill
-        1. Lake Road                             30.0%                      30.0%
+      Chance of waiting for a refill
+      1. Lake Road                             30.0%                      30.0%
 
-        """,
-    }
-  })
+      """,
+  }
 }
 
-test "a street that waits on one day in 10^30 isn't shown as 0%" with scenarios {
+test "a street that waits on one day in 10^30 isn't shown as 0%" {
   // B waits only if it and A both want their larger amount.
   round = """
     capacity 2
@@ -149,210 +157,190 @@ test "a street that waits on one day in 10^30 isn't shown as 0%" with scenarios 
     distance A <-> B: 0
     """
 
-  with_tool(() => {
-    expect run_command("-", input: round).stdout.ends_with("""
-      1. A                                        0%                         0%
-      2. B                                     <0.1%                      <0.1%
-      3. A                                    >99.9%                     >99.9%
+  expect run_round(round).stdout.ends_with("""
+    1. A                                        0%                         0%
+    2. B                                     <0.1%                      <0.1%
+    3. A                                    >99.9%                     >99.9%
 
-      """)
-  })
+    """)
 }
 
-test "a mistake in the round exits with 1, and prints no card" with scenarios {
-  with_tool(() => {
-    expect run_command("bad")
-      == CommandResult { exit_code: 1, stderr: "refill: bad: line 2: a place needs a name\n" }
-    expect run_command("-")
-      == CommandResult { exit_code: 1, stderr: "refill: -: there's no `capacity` line\n" }
-    expect run_command("binary")
-      == CommandResult { exit_code: 1, stderr: "refill: binary: this isn't UTF-8 text\n" }
-  })
+test "a mistake in the round exits with 1, and prints no card" {
+  expect run("bad") == refused("line 2: a place needs a name", file: "bad")
+  expect run_round("") == refused("there's no `capacity` line")
+  expect run("binary") == refused("this isn't UTF-8 text", file: "binary")
 }
 
-test "a slip in the capacity is refused by its line, with the limit" with scenarios {
+test "a slip in the capacity is refused by its line, with the limit" {
   capacity = each("100001", "120000000000", "9".repeat(30), "9".repeat(10_000))
   round = "# A slip of the finger\n" + temple_round.replace("capacity 6", "capacity {capacity}")
-  with_tool(() => {
-    expect run_command("-", input: round) == CommandResult {
-      exit_code: 1,
-      stderr: "refill: -: line 2: the tank can hold at most 100000 drums\n",
-    }
-  })
+  expect run_round(round) == refused("line 2: the tank can hold at most 100000 drums")
 }
 
-test "the largest tank is planned for" with scenarios {
+test "the largest tank is planned for" {
   round = temple_round
     .replace("capacity 6", "capacity 100000")
     .replace("2 at 50%, 6 at 50%", "40000 at 50%, 100000 at 50%")
     .replace("3 at 75%, 5 at 25%", "60000 at 100%")
 
-  with_tool(() => {
-    expect run_command("-", input: round) == CommandResult {
-      stdout: """
-        DRIVER'S CARD
+  expect run_round(round) == CommandResult {
+    stdout: """
+      DRIVER'S CARD
 
-        Start at Depot with a full tank of 100000 drums.
-        Go straight to Temple Street.
+      Start at Depot with a full tank of 100000 drums.
+      Go straight to Temple Street.
 
-        1. Temple Street
-           If you run dry before the street is served, refill at Lake and come back.
-           0 to 59999 drums left:       REFILL at Lake, then go to Market Lane.
-           60000 to 100000 drums left:  Go straight to Market Lane.
+      1. Temple Street
+         If you run dry before the street is served, refill at Lake and come back.
+         0 to 59999 drums left:       REFILL at Lake, then go to Market Lane.
+         60000 to 100000 drums left:  Go straight to Market Lane.
 
-        2. Market Lane
-           If you run dry before the street is served, refill at Lake and come back.
-           When the street is served, return to Depot.
+      2. Market Lane
+         If you run dry before the street is served, refill at Lake and come back.
+         When the street is served, return to Depot.
 
-        WHAT TO EXPECT                  With this card  Refilling only when empty
+      WHAT TO EXPECT                  With this card  Refilling only when empty
 
-        Expected distance                     6.750 km                   6.750 km
+      Expected distance                     6.750 km                   6.750 km
 
-        Chance of waiting for a refill
-        1. Temple Street                            0%                         0%
-        2. Market Lane                              0%                         0%
+      Chance of waiting for a refill
+      1. Temple Street                            0%                         0%
+      2. Market Lane                              0%                         0%
 
-        """,
-    }
-  })
+      """,
+  }
 }
 
-test "a street may want more than the largest tank holds" with scenarios {
+test "a street may want more than the largest tank holds" {
   round = temple_round
     .replace("2 at 50%, 6 at 50%", "6 at 2/3, 600001 at 1/3")
     .replace("3 at 75%, 5 at 25%", "5 at 100%")
 
-  with_tool(() => {
-    expect run_command("--exact -", input: round) == CommandResult {
-      stdout: """
-        DRIVER'S CARD
+  expect run_round(round, "--exact") == CommandResult {
+    stdout: """
+      DRIVER'S CARD
 
-        Start at Depot with a full tank of 6 drums.
-        Go straight to Temple Street.
+      Start at Depot with a full tank of 6 drums.
+      Go straight to Temple Street.
 
-        1. Temple Street
-           If you run dry before the street is served, refill at Lake and come back.
-           0 to 4 drums left:  REFILL at Lake, then go to Market Lane.
-           5 to 6 drums left:  Go straight to Market Lane.
+      1. Temple Street
+         If you run dry before the street is served, refill at Lake and come back.
+         0 to 4 drums left:  REFILL at Lake, then go to Market Lane.
+         5 to 6 drums left:  Go straight to Market Lane.
 
-        2. Market Lane
-           If you run dry before the street is served, refill at Lake and come back.
-           When the street is served, return to Depot.
+      2. Market Lane
+         If you run dry before the street is served, refill at Lake and come back.
+         When the street is served, return to Depot.
 
-        WHAT TO EXPECT                  With this card  Refilling only when empty
+      WHAT TO EXPECT                  With this card  Refilling only when empty
 
-        Expected distance                  200021/3 km                200021/3 km
+      Expected distance                  200021/3 km                200021/3 km
 
-        Chance of waiting for a refill
-        1. Temple Street                           1/3                        1/3
-        2. Market Lane                               0                          0
+      Chance of waiting for a refill
+      1. Temple Street                           1/3                        1/3
+      2. Market Lane                               0                          0
 
-        """,
-    }
-  })
+      """,
+  }
 }
 
-test "requests are granted until the saving runs out" with scenarios {
+test "requests are granted until the saving runs out" {
   round = example.utf8_lossy() + """
     protect Bazaar Road: 0%
     protect Nochikuppam: 5%
     protect-all 0%
     """
 
-  with_tool(() => {
-    expect run_command("-", input: round) == CommandResult {
-      stdout: """
-        DRIVER'S CARD
+  expect run_round(round) == CommandResult {
+    stdout: """
+      DRIVER'S CARD
 
-        Start at Depot with a full tank of 12 drums.
-        Go straight to Luz Church Road.
+      Start at Depot with a full tank of 12 drums.
+      Go straight to Luz Church Road.
 
-        1. Luz Church Road
-           If you run dry before the street is served, refill at Depot and come back.
-           0 to 12 drums left:  Go straight to Kutchery Road.
+      1. Luz Church Road
+         If you run dry before the street is served, refill at Depot and come back.
+         0 to 12 drums left:  Go straight to Kutchery Road.
 
-        2. Kutchery Road
-           If you run dry before the street is served, refill at Canal Bank and come back.
-           0 to 5 drums left:   REFILL at Canal Bank, then go to Bazaar Road.
-           6 to 12 drums left:  Go straight to Bazaar Road.
+      2. Kutchery Road
+         If you run dry before the street is served, refill at Canal Bank and come back.
+         0 to 5 drums left:   REFILL at Canal Bank, then go to Bazaar Road.
+         6 to 12 drums left:  Go straight to Bazaar Road.
 
-        3. Bazaar Road
-           If you run dry before the street is served, refill at Canal Bank and come back.
-           0 to 7 drums left:   REFILL at Canal Bank, then go to Nochikuppam.
-           8 to 12 drums left:  Go straight to Nochikuppam.
+      3. Bazaar Road
+         If you run dry before the street is served, refill at Canal Bank and come back.
+         0 to 7 drums left:   REFILL at Canal Bank, then go to Nochikuppam.
+         8 to 12 drums left:  Go straight to Nochikuppam.
 
-        4. Nochikuppam
-           If you run dry before the street is served, refill at Canal Bank and come back.
-           When the street is served, return to Depot.
+      4. Nochikuppam
+         If you run dry before the street is served, refill at Canal Bank and come back.
+         When the street is served, return to Depot.
 
-        WHAT TO EXPECT                  With this card  Without protection  Refilling only when empty
+      WHAT TO EXPECT                  With this card  Without protection  Refilling only when empty
 
-        Expected distance                    12.033 km           11.686 km                  12.439 km
+      Expected distance                    12.033 km           11.686 km                  12.439 km
 
-        Chance of waiting for a refill
-        1. Luz Church Road                          0%                  0%                         0%
-        2. Kutchery Road                          7.5%                7.5%                       7.5%
-        3. Bazaar Road                              0%               39.2%                      54.2%
-        4. Nochikuppam                           10.0%               17.0%                      39.8%
+      Chance of waiting for a refill
+      1. Luz Church Road                          0%                  0%                         0%
+      2. Kutchery Road                          7.5%                7.5%                       7.5%
+      3. Bazaar Road                              0%               39.2%                      54.2%
+      4. Nochikuppam                           10.0%               17.0%                      39.8%
 
-        PROTECTION
-        Bazaar Road: granted, adds 0.271 km.
-        Nochikuppam: granted, adds 0.076 km.
-           4. Nochikuppam is over the limit even with a full tank.
-        Every street: NOT GRANTED, 0.131 km longer than refilling only when empty.
+      PROTECTION
+      Bazaar Road: granted, adds 0.271 km.
+      Nochikuppam: granted, adds 0.076 km.
+         4. Nochikuppam is over the limit even with a full tank.
+      Every street: NOT GRANTED, 0.131 km longer than refilling only when empty.
 
-        """,
-    }
-  })
+      """,
+  }
 }
 
-test "a limit that's a fraction, with exact figures" with scenarios {
+test "a limit that's a fraction, with exact figures" {
   round = example.utf8_lossy() + "protect Bazaar Road: 1/3"
-  with_tool(() => {
-    expect run_command("--exact -", input: round) == CommandResult {
-      stdout: """
-        DRIVER'S CARD
+  expect run_round(round, "--exact") == CommandResult {
+    stdout: """
+      DRIVER'S CARD
 
-        Start at Depot with a full tank of 12 drums.
-        Go straight to Luz Church Road.
+      Start at Depot with a full tank of 12 drums.
+      Go straight to Luz Church Road.
 
-        1. Luz Church Road
-           If you run dry before the street is served, refill at Depot and come back.
-           0 to 12 drums left:  Go straight to Kutchery Road.
+      1. Luz Church Road
+         If you run dry before the street is served, refill at Depot and come back.
+         0 to 12 drums left:  Go straight to Kutchery Road.
 
-        2. Kutchery Road
-           If you run dry before the street is served, refill at Canal Bank and come back.
-           0 to 4 drums left:   REFILL at Canal Bank, then go to Bazaar Road.
-           5 to 12 drums left:  Go straight to Bazaar Road.
+      2. Kutchery Road
+         If you run dry before the street is served, refill at Canal Bank and come back.
+         0 to 4 drums left:   REFILL at Canal Bank, then go to Bazaar Road.
+         5 to 12 drums left:  Go straight to Bazaar Road.
 
-        3. Bazaar Road
-           If you run dry before the street is served, refill at Canal Bank and come back.
-           0 to 3 drums left:   REFILL at Canal Bank, then go to Nochikuppam.
-           4 to 12 drums left:  Go straight to Nochikuppam.
+      3. Bazaar Road
+         If you run dry before the street is served, refill at Canal Bank and come back.
+         0 to 3 drums left:   REFILL at Canal Bank, then go to Nochikuppam.
+         4 to 12 drums left:  Go straight to Nochikuppam.
 
-        4. Nochikuppam
-           If you run dry before the street is served, refill at Canal Bank and come back.
-           When the street is served, return to Depot.
+      4. Nochikuppam
+         If you run dry before the street is served, refill at Canal Bank and come back.
+         When the street is served, return to Depot.
 
-        WHAT TO EXPECT                  With this card  Without protection  Refilling only when empty
+      WHAT TO EXPECT                  With this card  Without protection  Refilling only when empty
 
-        Expected distance                  1487/125 km       23371/2000 km            149273/12000 km
+      Expected distance                  1487/125 km       23371/2000 km            149273/12000 km
 
-        Chance of waiting for a refill
-        1. Luz Church Road                           0                   0                          0
-        2. Kutchery Road                          3/40                3/40                       3/40
-        3. Bazaar Road                            1/30              47/120                      13/24
-        4. Nochikuppam                          29/100              17/100                    159/400
+      Chance of waiting for a refill
+      1. Luz Church Road                           0                   0                          0
+      2. Kutchery Road                          3/40                3/40                       3/40
+      3. Bazaar Road                            1/30              47/120                      13/24
+      4. Nochikuppam                          29/100              17/100                    159/400
 
-        PROTECTION
-        Bazaar Road: granted, adds 421/2000 km.
+      PROTECTION
+      Bazaar Road: granted, adds 421/2000 km.
 
-        """,
-    }
-  })
+      """,
+  }
 }
 
-test "a request that isn't granted doesn't stop later ones" with scenarios {
+test "a request that isn't granted doesn't stop later ones" {
   round = example.utf8_lossy() + """
     protect-all 0%
     protect Kutchery Road: 0%
@@ -360,110 +348,106 @@ test "a request that isn't granted doesn't stop later ones" with scenarios {
     protect Nochikuppam: 10%
     """
 
-  with_tool(() => {
-    expect run_command("-", input: round) == CommandResult {
-      stdout: """
-        DRIVER'S CARD
+  expect run_round(round) == CommandResult {
+    stdout: """
+      DRIVER'S CARD
 
-        Start at Depot with a full tank of 12 drums.
-        Go straight to Luz Church Road.
+      Start at Depot with a full tank of 12 drums.
+      Go straight to Luz Church Road.
 
-        1. Luz Church Road
-           If you run dry before the street is served, refill at Depot and come back.
-           0 to 6 drums left:   REFILL at Depot, then go to Kutchery Road.
-           7 to 12 drums left:  Go straight to Kutchery Road.
+      1. Luz Church Road
+         If you run dry before the street is served, refill at Depot and come back.
+         0 to 6 drums left:   REFILL at Depot, then go to Kutchery Road.
+         7 to 12 drums left:  Go straight to Kutchery Road.
 
-        2. Kutchery Road
-           If you run dry before the street is served, refill at Canal Bank and come back.
-           0 to 1 drums left:   REFILL at Canal Bank, then go to Bazaar Road.
-           2 to 12 drums left:  Go straight to Bazaar Road.
+      2. Kutchery Road
+         If you run dry before the street is served, refill at Canal Bank and come back.
+         0 to 1 drums left:   REFILL at Canal Bank, then go to Bazaar Road.
+         2 to 12 drums left:  Go straight to Bazaar Road.
 
-        3. Bazaar Road
-           If you run dry before the street is served, refill at Canal Bank and come back.
-           0 to 7 drums left:   REFILL at Canal Bank, then go to Nochikuppam.
-           8 to 12 drums left:  Go straight to Nochikuppam.
+      3. Bazaar Road
+         If you run dry before the street is served, refill at Canal Bank and come back.
+         0 to 7 drums left:   REFILL at Canal Bank, then go to Nochikuppam.
+         8 to 12 drums left:  Go straight to Nochikuppam.
 
-        4. Nochikuppam
-           If you run dry before the street is served, refill at Canal Bank and come back.
-           When the street is served, return to Depot.
+      4. Nochikuppam
+         If you run dry before the street is served, refill at Canal Bank and come back.
+         When the street is served, return to Depot.
 
-        WHAT TO EXPECT                  With this card  Without protection  Refilling only when empty
+      WHAT TO EXPECT                  With this card  Without protection  Refilling only when empty
 
-        Expected distance                    12.290 km           11.686 km                  12.439 km
+      Expected distance                    12.290 km           11.686 km                  12.439 km
 
-        Chance of waiting for a refill
-        1. Luz Church Road                          0%                  0%                         0%
-        2. Kutchery Road                            0%                7.5%                       7.5%
-        3. Bazaar Road                           26.7%               39.2%                      54.2%
-        4. Nochikuppam                           10.0%               17.0%                      39.8%
+      Chance of waiting for a refill
+      1. Luz Church Road                          0%                  0%                         0%
+      2. Kutchery Road                            0%                7.5%                       7.5%
+      3. Bazaar Road                           26.7%               39.2%                      54.2%
+      4. Nochikuppam                           10.0%               17.0%                      39.8%
 
-        PROTECTION
-        Every street: NOT GRANTED, 0.131 km longer than refilling only when empty.
-        Kutchery Road: granted, adds 0.572 km.
-        Bazaar Road: NOT GRANTED, 0.056 km longer than refilling only when empty.
-        Nochikuppam: granted, adds 0.033 km.
+      PROTECTION
+      Every street: NOT GRANTED, 0.131 km longer than refilling only when empty.
+      Kutchery Road: granted, adds 0.572 km.
+      Bazaar Road: NOT GRANTED, 0.056 km longer than refilling only when empty.
+      Nochikuppam: granted, adds 0.033 km.
 
-        """,
-    }
-  })
+      """,
+  }
 }
 
-test "a looser request doesn't undo a stricter one" with scenarios {
+test "a looser request doesn't undo a stricter one" {
   round = example.utf8_lossy() + """
     protect-all 30%
     protect Bazaar Road: 50%
     protect Nochikuppam: 0%
     """
 
-  with_tool(() => {
-    expect run_command("-", input: round) == CommandResult {
-      stdout: """
-        DRIVER'S CARD
+  expect run_round(round) == CommandResult {
+    stdout: """
+      DRIVER'S CARD
 
-        Start at Depot with a full tank of 12 drums.
-        Go straight to Luz Church Road.
+      Start at Depot with a full tank of 12 drums.
+      Go straight to Luz Church Road.
 
-        1. Luz Church Road
-           If you run dry before the street is served, refill at Depot and come back.
-           0 to 3 drums left:   REFILL at Depot, then go to Kutchery Road.
-           4 to 12 drums left:  Go straight to Kutchery Road.
+      1. Luz Church Road
+         If you run dry before the street is served, refill at Depot and come back.
+         0 to 3 drums left:   REFILL at Depot, then go to Kutchery Road.
+         4 to 12 drums left:  Go straight to Kutchery Road.
 
-        2. Kutchery Road
-           If you run dry before the street is served, refill at Canal Bank and come back.
-           0 to 5 drums left:   REFILL at Canal Bank, then go to Bazaar Road.
-           6 to 12 drums left:  Go straight to Bazaar Road.
+      2. Kutchery Road
+         If you run dry before the street is served, refill at Canal Bank and come back.
+         0 to 5 drums left:   REFILL at Canal Bank, then go to Bazaar Road.
+         6 to 12 drums left:  Go straight to Bazaar Road.
 
-        3. Bazaar Road
-           If you run dry before the street is served, refill at Canal Bank and come back.
-           0 to 7 drums left:   REFILL at Canal Bank, then go to Nochikuppam.
-           8 to 12 drums left:  Go straight to Nochikuppam.
+      3. Bazaar Road
+         If you run dry before the street is served, refill at Canal Bank and come back.
+         0 to 7 drums left:   REFILL at Canal Bank, then go to Nochikuppam.
+         8 to 12 drums left:  Go straight to Nochikuppam.
 
-        4. Nochikuppam
-           If you run dry before the street is served, refill at Canal Bank and come back.
-           When the street is served, return to Depot.
+      4. Nochikuppam
+         If you run dry before the street is served, refill at Canal Bank and come back.
+         When the street is served, return to Depot.
 
-        WHAT TO EXPECT                  With this card  Without protection  Refilling only when empty
+      WHAT TO EXPECT                  With this card  Without protection  Refilling only when empty
 
-        Expected distance                    12.033 km           11.686 km                  12.439 km
+      Expected distance                    12.033 km           11.686 km                  12.439 km
 
-        Chance of waiting for a refill
-        1. Luz Church Road                          0%                  0%                         0%
-        2. Kutchery Road                          7.5%                7.5%                       7.5%
-        3. Bazaar Road                              0%               39.2%                      54.2%
-        4. Nochikuppam                           10.0%               17.0%                      39.8%
+      Chance of waiting for a refill
+      1. Luz Church Road                          0%                  0%                         0%
+      2. Kutchery Road                          7.5%                7.5%                       7.5%
+      3. Bazaar Road                              0%               39.2%                      54.2%
+      4. Nochikuppam                           10.0%               17.0%                      39.8%
 
-        PROTECTION
-        Every street: granted, adds 0.347 km.
-        Bazaar Road: granted, adds 0.000 km.
-        Nochikuppam: granted, adds 0.000 km.
-           4. Nochikuppam is over the limit even with a full tank.
+      PROTECTION
+      Every street: granted, adds 0.347 km.
+      Bazaar Road: granted, adds 0.000 km.
+      Nochikuppam: granted, adds 0.000 km.
+         4. Nochikuppam is over the limit even with a full tank.
 
-        """,
-    }
-  })
+      """,
+  }
 }
 
-test "a request covers both visits to its street, and is spelled as the first" with scenarios {
+test "a request covers both visits to its street, and is spelled as the first" {
   round = """
     protect CLINIC  lane: 0%
     capacity 6
@@ -483,98 +467,88 @@ test "a request covers both visits to its street, and is spelled as the first" w
     distance Lake <-> Market Lane: 3
     """
 
-  with_tool(() => {
-    expect run_command("-", input: round) == CommandResult {
-      stdout: """
-        DRIVER'S CARD
+  expect run_round(round) == CommandResult {
+    stdout: """
+      DRIVER'S CARD
 
-        Start at Depot with a full tank of 6 drums.
-        Go straight to Clinic Lane.
+      Start at Depot with a full tank of 6 drums.
+      Go straight to Clinic Lane.
 
-        1. Clinic Lane
-           If you run dry before the street is served, refill at Lake and come back.
-           0 to 5 drums left:  REFILL at Lake, then go to Temple Street.
-           6 drums left:       Go straight to Temple Street.
+      1. Clinic Lane
+         If you run dry before the street is served, refill at Lake and come back.
+         0 to 5 drums left:  REFILL at Lake, then go to Temple Street.
+         6 drums left:       Go straight to Temple Street.
 
-        2. Temple Street
-           If you run dry before the street is served, refill at Lake and come back.
-           0 to 2 drums left:  REFILL at Lake, then go to clinic lane.
-           3 to 6 drums left:  Go straight to clinic lane.
+      2. Temple Street
+         If you run dry before the street is served, refill at Lake and come back.
+         0 to 2 drums left:  REFILL at Lake, then go to clinic lane.
+         3 to 6 drums left:  Go straight to clinic lane.
 
-        3. clinic lane
-           If you run dry before the street is served, refill at Lake and come back.
-           0 to 5 drums left:  REFILL at Lake, then go to Market Lane.
-           6 drums left:       Go straight to Market Lane.
+      3. clinic lane
+         If you run dry before the street is served, refill at Lake and come back.
+         0 to 5 drums left:  REFILL at Lake, then go to Market Lane.
+         6 drums left:       Go straight to Market Lane.
 
-        4. Market Lane
-           If you run dry before the street is served, refill at Lake and come back.
-           When the street is served, return to Depot.
+      4. Market Lane
+         If you run dry before the street is served, refill at Lake and come back.
+         When the street is served, return to Depot.
 
-        WHAT TO EXPECT                  With this card  Without protection  Refilling only when empty
+      WHAT TO EXPECT                  With this card  Without protection  Refilling only when empty
 
-        Expected distance                    11.700 km           11.550 km                  14.300 km
+      Expected distance                    11.700 km           11.550 km                  14.300 km
 
-        Chance of waiting for a refill
-        1. Clinic Lane                              0%                  0%                         0%
-        2. Temple Street                            0%                  0%                         0%
-        3. clinic lane                              0%                5.0%                       5.0%
-        4. Market Lane                              0%                  0%                      50.0%
+      Chance of waiting for a refill
+      1. Clinic Lane                              0%                  0%                         0%
+      2. Temple Street                            0%                  0%                         0%
+      3. clinic lane                              0%                5.0%                       5.0%
+      4. Market Lane                              0%                  0%                      50.0%
 
-        PROTECTION
-        Clinic Lane: granted, adds 0.150 km.
+      PROTECTION
+      Clinic Lane: granted, adds 0.150 km.
 
-        """,
-    }
-  })
+      """,
+  }
 }
 
-test "a request that goes over by less than a metre isn't granted" with scenarios {
+test "a request that goes over by less than a metre isn't granted" {
   round = temple_round.replace("2 at 50%, 6 at 50%", "2 at 1/10000, 6 at 9999/10000")
     + "\nprotect Market Lane: 0%\nprotect-all 25%"
-  with_tool(() => {
-    expect run_command("-", input: round) == CommandResult {
-      stdout: """
-        DRIVER'S CARD
+  expect run_round(round) == CommandResult {
+    stdout: """
+      DRIVER'S CARD
 
-        Start at Depot with a full tank of 6 drums.
-        Go straight to Temple Street.
+      Start at Depot with a full tank of 6 drums.
+      Go straight to Temple Street.
 
-        1. Temple Street
-           If you run dry before the street is served, refill at Lake and come back.
-           0 to 2 drums left:  REFILL at Lake, then go to Market Lane.
-           3 to 6 drums left:  Go straight to Market Lane.
+      1. Temple Street
+         If you run dry before the street is served, refill at Lake and come back.
+         0 to 2 drums left:  REFILL at Lake, then go to Market Lane.
+         3 to 6 drums left:  Go straight to Market Lane.
 
-        2. Market Lane
-           If you run dry before the street is served, refill at Lake and come back.
-           When the street is served, return to Depot.
+      2. Market Lane
+         If you run dry before the street is served, refill at Lake and come back.
+         When the street is served, return to Depot.
 
-        WHAT TO EXPECT                  With this card  Without protection  Refilling only when empty
+      WHAT TO EXPECT                  With this card  Without protection  Refilling only when empty
 
-        Expected distance                     7.500 km            7.500 km                   7.500 km
+      Expected distance                     7.500 km            7.500 km                   7.500 km
 
-        Chance of waiting for a refill
-        1. Temple Street                            0%                  0%                         0%
-        2. Market Lane                           <0.1%               <0.1%                      <0.1%
+      Chance of waiting for a refill
+      1. Temple Street                            0%                  0%                         0%
+      2. Market Lane                           <0.1%               <0.1%                      <0.1%
 
-        PROTECTION
-        Market Lane: NOT GRANTED, <0.001 km longer than refilling only when empty.
-        Every street: granted, adds 0.000 km.
+      PROTECTION
+      Market Lane: NOT GRANTED, <0.001 km longer than refilling only when empty.
+      Every street: granted, adds 0.000 km.
 
-        """,
-    }
-  })
+      """,
+  }
 }
 
-test "a mistake in a request exits with 1, by its line" with scenarios {
+test "a mistake in a request exits with 1, by its line" {
   twice = "{temple_round}\nprotect Market Lane: 0%\nprotect market lane: 10%"
-  with_tool(() => {
-    expect run_command("-", input: "{temple_round}\nprotect Lake: 0%")
-      == CommandResult { exit_code: 1, stderr: "refill: -: line 11: Lake isn't a stop\n" }
-    expect run_command("-", input: twice) == CommandResult {
-      exit_code: 1,
-      stderr: "refill: -: line 12: `protect market lane` is given twice\n",
-    }
-  })
+  expect run_round("{temple_round}\nprotect Lake: 0%") == refused("line 11: Lake isn't a stop")
+  expect run_round(twice) == refused("line 12: `protect market lane` is given twice")
 }
 
 // The lake is almost on the way, so with 9 drums left a refill saves 120 metres.
@@ -591,39 +565,37 @@ const lake_round = """
   distance Lake <-> Market Lane: 1.1
   """
 
-test "a tanker with more than `refill-up-to` goes straight" with scenarios {
+test "a tanker with more than `refill-up-to` goes straight" {
   round = "{lake_round}\nrefill-up-to 6"
-  with_tool(() => {
-    expect run_command("-", input: round) == CommandResult {
-      stdout: """
-        DRIVER'S CARD
+  expect run_round(round) == CommandResult {
+    stdout: """
+      DRIVER'S CARD
 
-        Start at Depot with a full tank of 10 drums.
-        Go straight to Temple Street.
+      Start at Depot with a full tank of 10 drums.
+      Go straight to Temple Street.
 
-        1. Temple Street
-           If you run dry before the street is served, refill at Lake and come back.
-           0 to 6 drums left:   REFILL at Lake, then go to Market Lane.
-           7 to 10 drums left:  Go straight to Market Lane.
+      1. Temple Street
+         If you run dry before the street is served, refill at Lake and come back.
+         0 to 6 drums left:   REFILL at Lake, then go to Market Lane.
+         7 to 10 drums left:  Go straight to Market Lane.
 
-        2. Market Lane
-           If you run dry before the street is served, refill at Lake and come back.
-           When the street is served, return to Depot.
+      2. Market Lane
+         If you run dry before the street is served, refill at Lake and come back.
+         When the street is served, return to Depot.
 
-        WHAT TO EXPECT                  With this card  Refilling only when empty
+      WHAT TO EXPECT                  With this card  Refilling only when empty
 
-        Expected distance                     7.130 km                   8.430 km
+      Expected distance                     7.130 km                   8.430 km
 
-        Chance of waiting for a refill
-        1. Temple Street                            0%                         0%
-        2. Market Lane                            2.5%                      65.0%
+      Chance of waiting for a refill
+      1. Temple Street                            0%                         0%
+      2. Market Lane                            2.5%                      65.0%
 
-        """,
-    }
-  })
+      """,
+  }
 }
 
-test "`refill-up-to` changes the choice at an earlier stop" with scenarios {
+test "`refill-up-to` changes the choice at an earlier stop" {
   round = """
     refill-up-to 2
     capacity 6
@@ -641,43 +613,41 @@ test "`refill-up-to` changes the choice at an earlier stop" with scenarios {
     distance Lake <-> School Road: 2.4
     """
 
-  with_tool(() => {
-    expect run_command("--exact -", input: round) == CommandResult {
-      stdout: """
-        DRIVER'S CARD
+  expect run_round(round, "--exact") == CommandResult {
+    stdout: """
+      DRIVER'S CARD
 
-        Start at Depot with a full tank of 6 drums.
-        Go straight to Temple Street.
+      Start at Depot with a full tank of 6 drums.
+      Go straight to Temple Street.
 
-        1. Temple Street
-           If you run dry before the street is served, refill at Lake and come back.
-           0 to 1 drums left:  REFILL at Lake, then go to Market Lane.
-           2 to 6 drums left:  Go straight to Market Lane.
+      1. Temple Street
+         If you run dry before the street is served, refill at Lake and come back.
+         0 to 1 drums left:  REFILL at Lake, then go to Market Lane.
+         2 to 6 drums left:  Go straight to Market Lane.
 
-        2. Market Lane
-           If you run dry before the street is served, refill at Lake and come back.
-           0 to 2 drums left:  REFILL at Lake, then go to School Road.
-           3 to 6 drums left:  Go straight to School Road.
+      2. Market Lane
+         If you run dry before the street is served, refill at Lake and come back.
+         0 to 2 drums left:  REFILL at Lake, then go to School Road.
+         3 to 6 drums left:  Go straight to School Road.
 
-        3. School Road
-           If you run dry before the street is served, refill at Lake and come back.
-           When the street is served, return to Depot.
+      3. School Road
+         If you run dry before the street is served, refill at Lake and come back.
+         When the street is served, return to Depot.
 
-        WHAT TO EXPECT                  With this card  Refilling only when empty
+      WHAT TO EXPECT                  With this card  Refilling only when empty
 
-        Expected distance                      56/5 km                    56/5 km
+      Expected distance                      56/5 km                    56/5 km
 
-        Chance of waiting for a refill
-        1. Temple Street                             0                          0
-        2. Market Lane                             1/2                        1/2
-        3. School Road                             1/4                        1/4
+      Chance of waiting for a refill
+      1. Temple Street                             0                          0
+      2. Market Lane                             1/2                        1/2
+      3. School Road                             1/4                        1/4
 
-        """,
-    }
-  })
+      """,
+  }
 }
 
-test "`refill-up-to` keeps the full tank at the start from a shorter way" with scenarios {
+test "`refill-up-to` keeps the full tank at the start from a shorter way" {
   round = """
     capacity 6
     start Depot
@@ -693,69 +663,65 @@ test "`refill-up-to` keeps the full tank at the start from a shorter way" with s
     refill-up-to 0
     """
 
-  with_tool(() => {
-    expect run_command("-", input: round) == CommandResult {
-      stdout: """
-        DRIVER'S CARD
+  expect run_round(round) == CommandResult {
+    stdout: """
+      DRIVER'S CARD
 
-        Start at Depot with a full tank of 6 drums.
-        Go straight to Temple Street.
+      Start at Depot with a full tank of 6 drums.
+      Go straight to Temple Street.
 
-        1. Temple Street
-           If you run dry before the street is served, refill at Lake and come back.
-           0 drums left:       REFILL at Lake, then go to Market Lane.
-           1 to 6 drums left:  Go straight to Market Lane.
+      1. Temple Street
+         If you run dry before the street is served, refill at Lake and come back.
+         0 drums left:       REFILL at Lake, then go to Market Lane.
+         1 to 6 drums left:  Go straight to Market Lane.
 
-        2. Market Lane
-           If you run dry before the street is served, refill at Lake and come back.
-           When the street is served, return to Depot.
+      2. Market Lane
+         If you run dry before the street is served, refill at Lake and come back.
+         When the street is served, return to Depot.
 
-        WHAT TO EXPECT                  With this card  Refilling only when empty
+      WHAT TO EXPECT                  With this card  Refilling only when empty
 
-        Expected distance                     9.750 km                   9.750 km
+      Expected distance                     9.750 km                   9.750 km
 
-        Chance of waiting for a refill
-        1. Temple Street                            0%                         0%
-        2. Market Lane                           50.0%                      50.0%
+      Chance of waiting for a refill
+      1. Temple Street                            0%                         0%
+      2. Market Lane                           50.0%                      50.0%
 
-        """,
-    }
-  })
+      """,
+  }
 }
 
-test "the largest `refill-up-to` changes nothing" with scenarios {
+test "the largest `refill-up-to` changes nothing" {
   round = "{lake_round}\nREFILL-UP-TO  100000"
-  with_tool(() => {
-    expect run_command("-", input: round) == CommandResult {
-      stdout: """
-        DRIVER'S CARD
+  expect run_round(round) == CommandResult {
+    stdout: """
+      DRIVER'S CARD
 
-        Start at Depot with a full tank of 10 drums.
-        Go straight to Temple Street.
+      Start at Depot with a full tank of 10 drums.
+      Go straight to Temple Street.
 
-        1. Temple Street
-           If you run dry before the street is served, refill at Lake and come back.
-           0 to 9 drums left:  REFILL at Lake, then go to Market Lane.
-           10 drums left:      Go straight to Market Lane.
+      1. Temple Street
+         If you run dry before the street is served, refill at Lake and come back.
+         0 to 9 drums left:  REFILL at Lake, then go to Market Lane.
+         10 drums left:      Go straight to Market Lane.
 
-        2. Market Lane
-           If you run dry before the street is served, refill at Lake and come back.
-           When the street is served, return to Depot.
+      2. Market Lane
+         If you run dry before the street is served, refill at Lake and come back.
+         When the street is served, return to Depot.
 
-        WHAT TO EXPECT                  With this card  Refilling only when empty
+      WHAT TO EXPECT                  With this card  Refilling only when empty
 
-        Expected distance                     7.100 km                   8.430 km
+      Expected distance                     7.100 km                   8.430 km
 
-        Chance of waiting for a refill
-        1. Temple Street                            0%                         0%
-        2. Market Lane                              0%                      65.0%
+      Chance of waiting for a refill
+      1. Temple Street                            0%                         0%
+      2. Market Lane                              0%                      65.0%
 
-        """,
-    }
-  })
+      """,
+  }
 }
 
-test "the plans with and without protection both keep to `refill-up-to`" with scenarios {
+test "the plans with and without protection both keep to `refill-up-to`" {
   round = """
     capacity 10
     start Depot
@@ -774,81 +740,74 @@ test "the plans with and without protection both keep to `refill-up-to`" with sc
     protect Clinic Lane: 0%
     """
 
-  with_tool(() => {
-    expect run_command("-", input: round) == CommandResult {
-      stdout: """
-        DRIVER'S CARD
+  expect run_round(round) == CommandResult {
+    stdout: """
+      DRIVER'S CARD
 
-        Start at Depot with a full tank of 10 drums.
-        Go straight to Temple Street.
+      Start at Depot with a full tank of 10 drums.
+      Go straight to Temple Street.
 
-        1. Temple Street
-           If you run dry before the street is served, refill at Lake and come back.
-           0 to 5 drums left:   REFILL at Lake, then go to Market Lane.
-           6 to 10 drums left:  Go straight to Market Lane.
+      1. Temple Street
+         If you run dry before the street is served, refill at Lake and come back.
+         0 to 5 drums left:   REFILL at Lake, then go to Market Lane.
+         6 to 10 drums left:  Go straight to Market Lane.
 
-        2. Market Lane
-           If you run dry before the street is served, refill at Lake and come back.
-           0 to 2 drums left:   REFILL at Lake, then go to Clinic Lane.
-           3 to 10 drums left:  Go straight to Clinic Lane.
+      2. Market Lane
+         If you run dry before the street is served, refill at Lake and come back.
+         0 to 2 drums left:   REFILL at Lake, then go to Clinic Lane.
+         3 to 10 drums left:  Go straight to Clinic Lane.
 
-        3. Clinic Lane
-           If you run dry before the street is served, refill at Lake and come back.
-           When the street is served, return to Depot.
+      3. Clinic Lane
+         If you run dry before the street is served, refill at Lake and come back.
+         When the street is served, return to Depot.
 
-        WHAT TO EXPECT                  With this card  Without protection  Refilling only when empty
+      WHAT TO EXPECT                  With this card  Without protection  Refilling only when empty
 
-        Expected distance                     8.150 km            7.994 km                   8.966 km
+      Expected distance                     8.150 km            7.994 km                   8.966 km
 
-        Chance of waiting for a refill
-        1. Temple Street                            0%                  0%                         0%
-        2. Market Lane                           15.0%               15.0%                      65.0%
-        3. Clinic Lane                              0%                1.0%                       1.5%
-
-        PROTECTION
-        Clinic Lane: granted, adds 0.156 km.
-
-        """,
-    }
-  })
-}
-
-test "a request is granted only if `refill-up-to` allows the refills that it needs" with scenarios {
-  // Market Lane may want all 10 drums. Temple Street may want 8, but is reached with a full tank.
-  requests = "protect Market Lane: 0%\nprotect Temple Street: 0%\nprotect-all 50%"
-  with_tool(() => {
-    output = run_command("-", input: "{lake_round}\n{requests}\nrefill-up-to 6")
-    expect output.exit_code == 0
-    expect output.stdout.contains("7 to 10 drums left:  Go straight to Market Lane.")
-    expect output.stdout.ends_with("""
-      2. Market Lane                            2.5%                2.5%                      65.0%
+      Chance of waiting for a refill
+      1. Temple Street                            0%                  0%                         0%
+      2. Market Lane                           15.0%               15.0%                      65.0%
+      3. Clinic Lane                              0%                1.0%                       1.5%
 
       PROTECTION
-      Market Lane: NOT GRANTED, needs refill-up-to 9 or more.
-      Temple Street: granted, adds 0.000 km.
-      Every street: granted, adds 0.000 km.
+      Clinic Lane: granted, adds 0.156 km.
 
-      """)
-
-    expect run_command("-", input: "{lake_round}\n{requests}\nrefill-up-to 9").stdout
-      .contains("Market Lane: granted")
-  })
+      """,
+  }
 }
 
-test "a mistake in `refill-up-to` exits with 1, by its line" with scenarios {
+test "a request is granted only if `refill-up-to` allows the refills that it needs" {
+  // Market Lane may want all 10 drums. Temple Street may want 8, but is reached with a full tank.
+  requests = "protect Market Lane: 0%\nprotect Temple Street: 0%\nprotect-all 50%"
+  output = run_round("{lake_round}\n{requests}\nrefill-up-to 6")
+  expect output.exit_code == 0
+  expect output.stdout.contains("7 to 10 drums left:  Go straight to Market Lane.")
+  expect output.stdout.ends_with("""
+    2. Market Lane                            2.5%                2.5%                      65.0%
+
+    PROTECTION
+    Market Lane: NOT GRANTED, needs refill-up-to 9 or more.
+    Temple Street: granted, adds 0.000 km.
+    Every street: granted, adds 0.000 km.
+
+    """)
+
+  expect run_round("{lake_round}\n{requests}\nrefill-up-to 9").stdout
+    .contains("Market Lane: granted")
+}
+
+test "a mistake in `refill-up-to` exits with 1, by its line" {
   (round, message) = each(
     ("{lake_round}\nrefill-up-to 2.5", "line 11: `2.5` isn't a whole number of drums"),
     ("{lake_round}\nrefill-up-to 100001", "line 11: `refill-up-to` can be at most 100000 drums"),
     ("refill-up-to 4\n{lake_round}\nrefill-up-to 4", "line 12: `refill-up-to` is given twice"),
   )
 
-  with_tool(() => {
-    expect run_command("-", input: round)
-      == CommandResult { exit_code: 1, stderr: "refill: -: {message}\n" }
-  })
+  expect run_round(round) == refused(message)
 }
 
-test "a filling point that the tanker can leave but never reach is refused" with scenarios {
+test "a filling point that the tanker can leave but never reach is refused" {
   round = """
     capacity 10
     start Depot
@@ -862,29 +821,20 @@ test "a filling point that the tanker can leave but never reach is refused" with
     distance Lake -> B: 0.6
     """
 
-  with_tool(() => {
-    expect run_command("-", input: round) == CommandResult {
-      exit_code: 1,
-      stderr: "refill: -: the filling point Lake doesn't have both distances for any refill\n",
-    }
+  expect run_round(round)
+    == refused("the filling point Lake doesn't have both distances for any refill")
 
-    expect run_command("-", input: round.replace("Lake ->", "Lake <->")).stdout
-      .contains("Expected distance                    11.200 km")
-  })
+  expect run_round(round.replace("Lake ->", "Lake <->")).stdout
+    .contains("Expected distance                    11.200 km")
 }
 
-test "a `stop` line that's pasted twice is refused by the later line" with scenarios {
+test "a `stop` line that's pasted twice is refused by the later line" {
   line = "stop Bazaar Road: 3 at 1/3, 5 at 1/3, 6 at 1/3\n"
   round = example.utf8_lossy().replace(line, line.repeat(2))
-  with_tool(() => {
-    expect run_command("-", input: round) == CommandResult {
-      exit_code: 1,
-      stderr: "refill: -: line 9: Bazaar Road is a stop twice in a row\n",
-    }
-  })
+  expect run_round(round) == refused("line 9: Bazaar Road is a stop twice in a row")
 }
 
-test "the start may be a stop, a street may come again, and a point may go unused" with scenarios {
+test "the start may be a stop, a street may come again, and a point may go unused" {
   round = """
     capacity 10
     start Depot
@@ -900,49 +850,47 @@ test "the start may be a stop, a street may come again, and a point may go unuse
     distance Lake -> B: 9
     """
 
-  with_tool(() => {
-    expect run_command("-", input: round) == CommandResult {
-      stdout: """
-        DRIVER'S CARD
+  expect run_round(round) == CommandResult {
+    stdout: """
+      DRIVER'S CARD
 
-        Start at Depot with a full tank of 10 drums.
-        Go straight to Depot.
+      Start at Depot with a full tank of 10 drums.
+      Go straight to Depot.
 
-        1. Depot
-           If you run dry before the street is served, refill at Depot and come back.
-           0 to 8 drums left:   REFILL at Depot, then go to A.
-           9 to 10 drums left:  Go straight to A.
+      1. Depot
+         If you run dry before the street is served, refill at Depot and come back.
+         0 to 8 drums left:   REFILL at Depot, then go to A.
+         9 to 10 drums left:  Go straight to A.
 
-        2. A
-           If you run dry before the street is served, refill at Depot and come back.
-           0 to 1 drums left:   REFILL at Depot, then go to B.
-           2 to 10 drums left:  Go straight to B.
+      2. A
+         If you run dry before the street is served, refill at Depot and come back.
+         0 to 1 drums left:   REFILL at Depot, then go to B.
+         2 to 10 drums left:  Go straight to B.
 
-        3. B
-           If you run dry before the street is served, refill at Depot and come back.
-           0 drums left:        REFILL at Depot, then go to A.
-           1 to 10 drums left:  Go straight to A.
+      3. B
+         If you run dry before the street is served, refill at Depot and come back.
+         0 drums left:        REFILL at Depot, then go to A.
+         1 to 10 drums left:  Go straight to A.
 
-        4. A
-           If you run dry before the street is served, refill at Depot and come back.
-           When the street is served, return to Depot.
+      4. A
+         If you run dry before the street is served, refill at Depot and come back.
+         When the street is served, return to Depot.
 
-        WHAT TO EXPECT                  With this card  Refilling only when empty
+      WHAT TO EXPECT                  With this card  Refilling only when empty
 
-        Expected distance                     8.000 km                   8.000 km
+      Expected distance                     8.000 km                   8.000 km
 
-        Chance of waiting for a refill
-        1. Depot                                    0%                         0%
-        2. A                                        0%                         0%
-        3. B                                     50.0%                      50.0%
-        4. A                                        0%                         0%
+      Chance of waiting for a refill
+      1. Depot                                    0%                         0%
+      2. A                                        0%                         0%
+      3. B                                     50.0%                      50.0%
+      4. A                                        0%                         0%
 
-        """,
-    }
-  })
+      """,
+  }
 }
 
-test "a request isn't refused over an amount that can never be left" with scenarios {
+test "a request isn't refused over an amount that can never be left" {
   // Luz Church Road always leaves at least 7 drums, though Kutchery Road would need a refill
   // with 6.
   round = example.utf8_lossy()
@@ -950,52 +898,50 @@ test "a request isn't refused over an amount that can never be left" with scenar
       .replace("4 at 50%, 8 at 40%, 14 at 10%", "2 at 90%, 6 at 10%")
     + "refill-up-to 5\nprotect-all 0%"
 
-  with_tool(() => {
-    expect run_command("-", input: round) == CommandResult {
-      stdout: """
-        DRIVER'S CARD
+  expect run_round(round) == CommandResult {
+    stdout: """
+      DRIVER'S CARD
 
-        Start at Depot with a full tank of 12 drums.
-        Go straight to Luz Church Road.
+      Start at Depot with a full tank of 12 drums.
+      Go straight to Luz Church Road.
 
-        1. Luz Church Road
-           If you run dry before the street is served, refill at Depot and come back.
-           0 to 5 drums left:   REFILL at Depot, then go to Kutchery Road.
-           6 to 12 drums left:  Go straight to Kutchery Road.
+      1. Luz Church Road
+         If you run dry before the street is served, refill at Depot and come back.
+         0 to 5 drums left:   REFILL at Depot, then go to Kutchery Road.
+         6 to 12 drums left:  Go straight to Kutchery Road.
 
-        2. Kutchery Road
-           If you run dry before the street is served, refill at Canal Bank and come back.
-           0 to 5 drums left:   REFILL at Canal Bank, then go to Bazaar Road.
-           6 to 12 drums left:  Go straight to Bazaar Road.
+      2. Kutchery Road
+         If you run dry before the street is served, refill at Canal Bank and come back.
+         0 to 5 drums left:   REFILL at Canal Bank, then go to Bazaar Road.
+         6 to 12 drums left:  Go straight to Bazaar Road.
 
-        3. Bazaar Road
-           If you run dry before the street is served, refill at Canal Bank and come back.
-           0 to 5 drums left:   REFILL at Canal Bank, then go to Nochikuppam.
-           6 to 12 drums left:  Go straight to Nochikuppam.
+      3. Bazaar Road
+         If you run dry before the street is served, refill at Canal Bank and come back.
+         0 to 5 drums left:   REFILL at Canal Bank, then go to Nochikuppam.
+         6 to 12 drums left:  Go straight to Nochikuppam.
 
-        4. Nochikuppam
-           If you run dry before the street is served, refill at Canal Bank and come back.
-           When the street is served, return to Depot.
+      4. Nochikuppam
+         If you run dry before the street is served, refill at Canal Bank and come back.
+         When the street is served, return to Depot.
 
-        WHAT TO EXPECT                  With this card  Without protection  Refilling only when empty
+      WHAT TO EXPECT                  With this card  Without protection  Refilling only when empty
 
-        Expected distance                    10.435 km           10.274 km                  11.142 km
+      Expected distance                    10.435 km           10.274 km                  11.142 km
 
-        Chance of waiting for a refill
-        1. Luz Church Road                          0%                  0%                         0%
-        2. Kutchery Road                            0%                  0%                         0%
-        3. Bazaar Road                              0%                  0%                      48.3%
-        4. Nochikuppam                              0%                1.0%                      15.8%
+      Chance of waiting for a refill
+      1. Luz Church Road                          0%                  0%                         0%
+      2. Kutchery Road                            0%                  0%                         0%
+      3. Bazaar Road                              0%                  0%                      48.3%
+      4. Nochikuppam                              0%                1.0%                      15.8%
 
-        PROTECTION
-        Every street: granted, adds 0.161 km.
+      PROTECTION
+      Every street: granted, adds 0.161 km.
 
-        """,
-    }
-  })
+      """,
+  }
 }
 
-test "the `refill-up-to` that a request needs is an amount that can be left" with scenarios {
+test "the `refill-up-to` that a request needs is an amount that can be left" {
   // B leaves 6 or 7 drums after a refill. It would leave 8 only for a demand that has no chance.
   round = """
     capacity 10
@@ -1012,89 +958,85 @@ test "the `refill-up-to` that a request needs is an amount that can be left" wit
     protect C: 0%
     """
 
-  with_tool(() => {
-    expect run_command("-", input: round) == CommandResult {
-      stdout: """
-        DRIVER'S CARD
+  expect run_round(round) == CommandResult {
+    stdout: """
+      DRIVER'S CARD
 
-        Start at Depot with a full tank of 10 drums.
-        Go straight to A.
+      Start at Depot with a full tank of 10 drums.
+      Go straight to A.
 
-        1. A
-           If you run dry before the street is served, refill at Depot and come back.
-           0 to 3 drums left:   REFILL at Depot, then go to B.
-           4 to 10 drums left:  Go straight to B.
+      1. A
+         If you run dry before the street is served, refill at Depot and come back.
+         0 to 3 drums left:   REFILL at Depot, then go to B.
+         4 to 10 drums left:  Go straight to B.
 
-        2. B
-           If you run dry before the street is served, refill at Depot and come back.
-           0 to 4 drums left:   REFILL at Depot, then go to C.
-           5 to 10 drums left:  Go straight to C.
+      2. B
+         If you run dry before the street is served, refill at Depot and come back.
+         0 to 4 drums left:   REFILL at Depot, then go to C.
+         5 to 10 drums left:  Go straight to C.
 
-        3. C
-           If you run dry before the street is served, refill at Depot and come back.
-           When the street is served, return to Depot.
+      3. C
+         If you run dry before the street is served, refill at Depot and come back.
+         When the street is served, return to Depot.
 
-        WHAT TO EXPECT                  With this card  Without protection  Refilling only when empty
+      WHAT TO EXPECT                  With this card  Without protection  Refilling only when empty
 
-        Expected distance                     5.000 km            5.000 km                   5.000 km
+      Expected distance                     5.000 km            5.000 km                   5.000 km
 
-        Chance of waiting for a refill
-        1. A                                        0%                  0%                         0%
-        2. B                                        0%                  0%                         0%
-        3. C                                        0%                  0%                      25.0%
+      Chance of waiting for a refill
+      1. A                                        0%                  0%                         0%
+      2. B                                        0%                  0%                         0%
+      3. C                                        0%                  0%                      25.0%
 
-        PROTECTION
-        C: NOT GRANTED, needs refill-up-to 7 or more.
+      PROTECTION
+      C: NOT GRANTED, needs refill-up-to 7 or more.
 
-        """,
-    }
-  })
+      """,
+  }
 }
 
-test "a zero-width space after a stop's name gets the usual card" with scenarios {
+test "a zero-width space after a stop's name gets the usual card" {
   round = example.utf8_lossy().replace("stop Bazaar Road", "stop Bazaar Road\u{200b}")
-  with_tool(() => {
-    expect run_command("-", input: round) == CommandResult {
-      stdout: """
-        DRIVER'S CARD
+  expect run_round(round) == CommandResult {
+    stdout: """
+      DRIVER'S CARD
 
-        Start at Depot with a full tank of 12 drums.
-        Go straight to Luz Church Road.
+      Start at Depot with a full tank of 12 drums.
+      Go straight to Luz Church Road.
 
-        1. Luz Church Road
-           If you run dry before the street is served, refill at Depot and come back.
-           0 to 12 drums left:  Go straight to Kutchery Road.
+      1. Luz Church Road
+         If you run dry before the street is served, refill at Depot and come back.
+         0 to 12 drums left:  Go straight to Kutchery Road.
 
-        2. Kutchery Road
-           If you run dry before the street is served, refill at Canal Bank and come back.
-           0 to 1 drums left:   REFILL at Canal Bank, then go to Bazaar Road\u{200b}.
-           2 to 12 drums left:  Go straight to Bazaar Road\u{200b}.
+      2. Kutchery Road
+         If you run dry before the street is served, refill at Canal Bank and come back.
+         0 to 1 drums left:   REFILL at Canal Bank, then go to Bazaar Road\u{200b}.
+         2 to 12 drums left:  Go straight to Bazaar Road\u{200b}.
 
-        3. Bazaar Road\u{200b}
-           If you run dry before the street is served, refill at Canal Bank and come back.
-           0 to 3 drums left:   REFILL at Canal Bank, then go to Nochikuppam.
-           4 to 12 drums left:  Go straight to Nochikuppam.
+      3. Bazaar Road\u{200b}
+         If you run dry before the street is served, refill at Canal Bank and come back.
+         0 to 3 drums left:   REFILL at Canal Bank, then go to Nochikuppam.
+         4 to 12 drums left:  Go straight to Nochikuppam.
 
-        4. Nochikuppam
-           If you run dry before the street is served, refill at Canal Bank and come back.
-           When the street is served, return to Depot.
+      4. Nochikuppam
+         If you run dry before the street is served, refill at Canal Bank and come back.
+         When the street is served, return to Depot.
 
-        WHAT TO EXPECT                  With this card  Refilling only when empty
+      WHAT TO EXPECT                  With this card  Refilling only when empty
 
-        Expected distance                    11.686 km                  12.439 km
+      Expected distance                    11.686 km                  12.439 km
 
-        Chance of waiting for a refill
-        1. Luz Church Road                          0%                         0%
-        2. Kutchery Road                          7.5%                       7.5%
-        3. Bazaar Road\u{200b}                           39.2%                      54.2%
-        4. Nochikuppam                           17.0%                      39.8%
+      Chance of waiting for a refill
+      1. Luz Church Road                          0%                         0%
+      2. Kutchery Road                          7.5%                       7.5%
+      3. Bazaar Road\u{200b}                           39.2%                      54.2%
+      4. Nochikuppam                           17.0%                      39.8%
 
-        """,
-    }
-  })
+      """,
+  }
 }
 
-test "invisible characters don't matter in a distance or a request" with scenarios {
+test "invisible characters don't matter in a distance or a request" {
   round = """
     capacity 10
     start Depot
@@ -1113,46 +1055,44 @@ test "invisible characters don't matter in a distance or a request" with scenari
     protect Clinic\u{200e}: 0%
     """
 
-  with_tool(() => {
-    expect run_command("-", input: round) == CommandResult {
-      stdout: """
-        DRIVER'S CARD
+  expect run_round(round) == CommandResult {
+    stdout: """
+      DRIVER'S CARD
 
-        Start at Depot with a full tank of 10 drums.
-        Go straight to A.
+      Start at Depot with a full tank of 10 drums.
+      Go straight to A.
 
-        1. A
-           If you run dry before the street is served, refill at Lake and come back.
-           0 to 2 drums left:   REFILL at Lake, then go to Clinic.
-           3 to 10 drums left:  Go straight to Clinic.
+      1. A
+         If you run dry before the street is served, refill at Lake and come back.
+         0 to 2 drums left:   REFILL at Lake, then go to Clinic.
+         3 to 10 drums left:  Go straight to Clinic.
 
-        2. Clinic
-           If you run dry before the street is served, refill at Lake and come back.
-           0 to 1 drums left:   REFILL at Lake, then go to B.
-           2 to 10 drums left:  Go straight to B.
+      2. Clinic
+         If you run dry before the street is served, refill at Lake and come back.
+         0 to 1 drums left:   REFILL at Lake, then go to B.
+         2 to 10 drums left:  Go straight to B.
 
-        3. B
-           If you run dry before the street is served, refill at Lake and come back.
-           When the street is served, return to Depot.
+      3. B
+         If you run dry before the street is served, refill at Lake and come back.
+         When the street is served, return to Depot.
 
-        WHAT TO EXPECT                  With this card  Without protection  Refilling only when empty
+      WHAT TO EXPECT                  With this card  Without protection  Refilling only when empty
 
-        Expected distance                     8.920 km            8.920 km                   8.920 km
+      Expected distance                     8.920 km            8.920 km                   8.920 km
 
-        Chance of waiting for a refill
-        1. A                                        0%                  0%                         0%
-        2. Clinic                                 1.0%                1.0%                       1.0%
-        3. B                                        0%                  0%                         0%
+      Chance of waiting for a refill
+      1. A                                        0%                  0%                         0%
+      2. Clinic                                 1.0%                1.0%                       1.0%
+      3. B                                        0%                  0%                         0%
 
-        PROTECTION
-        Clinic: NOT GRANTED, 0.080 km longer than refilling only when empty.
+      PROTECTION
+      Clinic: NOT GRANTED, 0.080 km longer than refilling only when empty.
 
-        """,
-    }
-  })
+      """,
+  }
 }
 
-test "an invisible character doesn't hide a street that comes twice in a row" with scenarios {
+test "an invisible character doesn't hide a street that comes twice in a row" {
   round = """
     capacity 10
     start Depot
@@ -1162,38 +1102,25 @@ test "an invisible character doesn't hide a street that comes twice in a row" wi
     stop TEMPLE \u{200b} Street: 5 at 100%
     """
 
-  with_tool(() => {
-    expect run_command("-", input: round) == CommandResult {
-      exit_code: 1,
-      stderr: "refill: -: line 6: TEMPLE \u{200b} Street is a stop twice in a row\n",
-    }
-  })
+  expect run_round(round) == refused("line 6: TEMPLE \u{200b} Street is a stop twice in a row")
 }
 
-test "a missing file or a wrong command line exits with 2" with scenarios {
-  with_tool(() => {
-    expect run_command("none")
-      == CommandResult { exit_code: 2, stderr: "refill: none: no such file or folder\n" }
-    expect run_command("").exit_code == 2
-    expect run_command("round --nope").exit_code == 2
-    expect run_command("--help").stdout.contains("usage: refill")
-  })
+test "a missing file or a wrong command line exits with 2" {
+  expect run("none")
+    == CommandResult { exit_code: 2, stderr: "refill: none: no such file or folder\n" }
+  expect run("").exit_code == 2
+  expect run("round --nope").exit_code == 2
 }
 
-test "the help shows how to ask for protection" with scenarios {
-  with_tool(() => {
-    help = run_command("--help").stdout
-    expect help.lines().has("protect Luz Road: 0%") and help.lines().has("protect-all 25%")
-  })
+test "the help shows the usage, how to ask for protection, and `refill-up-to`" {
+  help = run("--help").stdout
+  expect help.contains("usage: refill")
+  for line in ["protect Luz Road: 0%", "protect-all 25%", "refill-up-to 6"] {
+    expect help.lines().has(line)
+  }
 }
 
-test "the help shows `refill-up-to`" with scenarios {
-  with_tool(() => {
-    expect run_command("--help").stdout.lines().has("refill-up-to 6")
-  })
-}
-
-test "lost output exits with 3, on any command line that prints" with scenarios {
+test "lost output exits with 3, on any command line that prints" {
   words = ["", "round", "bad", "none", "--exact", "--help", "-h", "--version"]
   command = "{each(words)} {each(words)}".trim()
   with_tool(() => {
