@@ -1,10 +1,20 @@
 // These tests run the real main on a simulated machine.
 import server/scenarios { CommandResult, run_command, start_command }
+import ./printout { Figures, Printout }
 
 with scenarios
 
 const example: [u8] = embed "../examples/mylapore.txt"
 const example_output: [u8] = embed "../examples/mylapore.out"
+
+const example_printout = Printout {
+  capacity: 12,
+  streets: ["Luz Church Road", "Kutchery Road", "Bazaar Road", "Nochikuppam"],
+  points: ["Depot", "Canal Bank", "Canal Bank", "Canal Bank"],
+  refills_below: [0, 2, 4],
+  with_card: Figures("11.686 km", ["0%", "7.5%", "39.2%", "17.0%"]),
+  when_empty: Figures("12.439 km", ["0%", "7.5%", "54.2%", "39.8%"]),
+}
 
 // Half the time the first street leaves 1 drum, and then going straight costs 1 + 2/3 * 4 km, where
 // a refill costs 3. The other legs add 1 and 2.
@@ -32,6 +42,8 @@ fn run(arguments: Str, input: Str = "") -> CommandResult {
 // Gives the round on standard input.
 fn run_round(round: Str, options: Str = "") -> CommandResult { run("{options} -", round) }
 
+fn prints(printout: Printout) -> CommandResult { CommandResult { stdout: printout.text() } }
+
 // A mistake in a round exits with 1, and prints no card.
 fn refused(message: Str, file: Str = "-") -> CommandResult {
   CommandResult { exit_code: 1, stderr: "refill: {file}: {message}\n" }
@@ -39,6 +51,7 @@ fn refused(message: Str, file: Str = "-") -> CommandResult {
 
 test "the example round" {
   expect run("round") == CommandResult { stdout: example_output.utf8_lossy() }
+  expect example_printout.text() == example_output.utf8_lossy()
 }
 
 test "exact figures for a round that's worked by hand, from standard input" {
@@ -84,33 +97,17 @@ const temple_round = """
   distance Lake <-> Market Lane: 1.5
   """
 
+const temple_printout = Printout {
+  capacity: 6,
+  streets: ["Temple Street", "Market Lane"],
+  points: ["Lake", "Lake"],
+  refills_below: [3],
+  with_card: Figures("7.125 km", ["0%", "12.5%"]),
+  when_empty: Figures("7.125 km", ["0%", "12.5%"]),
+}
+
 test "a driver who serves a street with his last drum isn't told to come back" {
-  expect run_round(temple_round) == CommandResult {
-    stdout: """
-      DRIVER'S CARD
-
-      Start at Depot with a full tank of 6 drums.
-      Go straight to Temple Street.
-
-      1. Temple Street
-         If you run dry before the street is served, refill at Lake and come back.
-         0 to 2 drums left:  REFILL at Lake, then go to Market Lane.
-         3 to 6 drums left:  Go straight to Market Lane.
-
-      2. Market Lane
-         If you run dry before the street is served, refill at Lake and come back.
-         When the street is served, return to Depot.
-
-      WHAT TO EXPECT                  With this card  Refilling only when empty
-
-      Expected distance                     7.125 km                   7.125 km
-
-      Chance of waiting for a refill
-      1. Temple Street                            0%                         0%
-      2. Market Lane                           12.5%                      12.5%
-
-      """,
-  }
+  expect run_round(temple_round) == prints(temple_printout)
 }
 
 test "a street that's a filling point waits if it wants more than was brought" {
@@ -122,26 +119,14 @@ test "a street that's a filling point waits if it wants more than was brought" {
     distance Depot <-> Lake Road: 2
     """
 
-  expect run_round(round) == CommandResult {
-    stdout: """
-      DRIVER'S CARD
-
-      Start at Depot with a full tank of 4 drums.
-      Go straight to Lake Road.
-
-      1. Lake Road
-         If you run dry before the street is served, refill at Lake Road and come back.
-         When the street is served, return to Depot.
-
-      WHAT TO EXPECT                  With this card  Refilling only when empty
-
-      Expected distance                     4.000 km                   4.000 km
-
-      Chance of waiting for a refill
-      1. Lake Road                             30.0%                      30.0%
-
-      """,
-  }
+  expect run_round(round) == prints(Printout {
+    capacity: 4,
+    streets: ["Lake Road"],
+    points: ["Lake Road"],
+    refills_below: [],
+    with_card: Figures("4.000 km", ["30.0%"]),
+    when_empty: Figures("4.000 km", ["30.0%"]),
+  })
 }
 
 test "a street that waits on one day in 10^30 isn't shown as 0%" {
@@ -183,32 +168,13 @@ test "the largest tank is planned for" {
     .replace("2 at 50%, 6 at 50%", "40000 at 50%, 100000 at 50%")
     .replace("3 at 75%, 5 at 25%", "60000 at 100%")
 
-  expect run_round(round) == CommandResult {
-    stdout: """
-      DRIVER'S CARD
-
-      Start at Depot with a full tank of 100000 drums.
-      Go straight to Temple Street.
-
-      1. Temple Street
-         If you run dry before the street is served, refill at Lake and come back.
-         0 to 59999 drums left:       REFILL at Lake, then go to Market Lane.
-         60000 to 100000 drums left:  Go straight to Market Lane.
-
-      2. Market Lane
-         If you run dry before the street is served, refill at Lake and come back.
-         When the street is served, return to Depot.
-
-      WHAT TO EXPECT                  With this card  Refilling only when empty
-
-      Expected distance                     6.750 km                   6.750 km
-
-      Chance of waiting for a refill
-      1. Temple Street                            0%                         0%
-      2. Market Lane                              0%                         0%
-
-      """,
-  }
+  expect run_round(round) == prints(Printout {
+    ..temple_printout,
+    capacity: 100_000,
+    refills_below: [60_000],
+    with_card: Figures("6.750 km", ["0%", "0%"]),
+    when_empty: Figures("6.750 km", ["0%", "0%"]),
+  })
 }
 
 test "a street may want more than the largest tank holds" {
@@ -216,32 +182,12 @@ test "a street may want more than the largest tank holds" {
     .replace("2 at 50%, 6 at 50%", "6 at 2/3, 600001 at 1/3")
     .replace("3 at 75%, 5 at 25%", "5 at 100%")
 
-  expect run_round(round, "--exact") == CommandResult {
-    stdout: """
-      DRIVER'S CARD
-
-      Start at Depot with a full tank of 6 drums.
-      Go straight to Temple Street.
-
-      1. Temple Street
-         If you run dry before the street is served, refill at Lake and come back.
-         0 to 4 drums left:  REFILL at Lake, then go to Market Lane.
-         5 to 6 drums left:  Go straight to Market Lane.
-
-      2. Market Lane
-         If you run dry before the street is served, refill at Lake and come back.
-         When the street is served, return to Depot.
-
-      WHAT TO EXPECT                  With this card  Refilling only when empty
-
-      Expected distance                  200021/3 km                200021/3 km
-
-      Chance of waiting for a refill
-      1. Temple Street                           1/3                        1/3
-      2. Market Lane                               0                          0
-
-      """,
-  }
+  expect run_round(round, "--exact") == prints(Printout {
+    ..temple_printout,
+    refills_below: [5],
+    with_card: Figures("200021/3 km", ["1/3", "0"]),
+    when_empty: Figures("200021/3 km", ["1/3", "0"]),
+  })
 }
 
 test "requests are granted until the saving runs out" {
@@ -251,49 +197,18 @@ test "requests are granted until the saving runs out" {
     protect-all 0%
     """
 
-  expect run_round(round) == CommandResult {
-    stdout: """
-      DRIVER'S CARD
-
-      Start at Depot with a full tank of 12 drums.
-      Go straight to Luz Church Road.
-
-      1. Luz Church Road
-         If you run dry before the street is served, refill at Depot and come back.
-         0 to 12 drums left:  Go straight to Kutchery Road.
-
-      2. Kutchery Road
-         If you run dry before the street is served, refill at Canal Bank and come back.
-         0 to 5 drums left:   REFILL at Canal Bank, then go to Bazaar Road.
-         6 to 12 drums left:  Go straight to Bazaar Road.
-
-      3. Bazaar Road
-         If you run dry before the street is served, refill at Canal Bank and come back.
-         0 to 7 drums left:   REFILL at Canal Bank, then go to Nochikuppam.
-         8 to 12 drums left:  Go straight to Nochikuppam.
-
-      4. Nochikuppam
-         If you run dry before the street is served, refill at Canal Bank and come back.
-         When the street is served, return to Depot.
-
-      WHAT TO EXPECT                  With this card  Without protection  Refilling only when empty
-
-      Expected distance                    12.033 km           11.686 km                  12.439 km
-
-      Chance of waiting for a refill
-      1. Luz Church Road                          0%                  0%                         0%
-      2. Kutchery Road                          7.5%                7.5%                       7.5%
-      3. Bazaar Road                              0%               39.2%                      54.2%
-      4. Nochikuppam                           10.0%               17.0%                      39.8%
-
-      PROTECTION
-      Bazaar Road: granted, adds 0.271 km.
-      Nochikuppam: granted, adds 0.076 km.
-         4. Nochikuppam is over the limit even with a full tank.
-      Every street: NOT GRANTED, 0.131 km longer than refilling only when empty.
-
-      """,
-  }
+  expect run_round(round) == prints(Printout {
+    ..example_printout,
+    refills_below: [0, 6, 8],
+    with_card: Figures("12.033 km", ["0%", "7.5%", "0%", "10.0%"]),
+    unprotected: example_printout.with_card,
+    protection: [
+      "Bazaar Road: granted, adds 0.271 km.",
+      "Nochikuppam: granted, adds 0.076 km.",
+      "   4. Nochikuppam is over the limit even with a full tank.",
+      "Every street: NOT GRANTED, 0.131 km longer than refilling only when empty.",
+    ],
+  })
 }
 
 test "a limit that's a fraction, with exact figures" {
@@ -850,44 +765,14 @@ test "the start may be a stop, a street may come again, and a point may go unuse
     distance Lake -> B: 9
     """
 
-  expect run_round(round) == CommandResult {
-    stdout: """
-      DRIVER'S CARD
-
-      Start at Depot with a full tank of 10 drums.
-      Go straight to Depot.
-
-      1. Depot
-         If you run dry before the street is served, refill at Depot and come back.
-         0 to 8 drums left:   REFILL at Depot, then go to A.
-         9 to 10 drums left:  Go straight to A.
-
-      2. A
-         If you run dry before the street is served, refill at Depot and come back.
-         0 to 1 drums left:   REFILL at Depot, then go to B.
-         2 to 10 drums left:  Go straight to B.
-
-      3. B
-         If you run dry before the street is served, refill at Depot and come back.
-         0 drums left:        REFILL at Depot, then go to A.
-         1 to 10 drums left:  Go straight to A.
-
-      4. A
-         If you run dry before the street is served, refill at Depot and come back.
-         When the street is served, return to Depot.
-
-      WHAT TO EXPECT                  With this card  Refilling only when empty
-
-      Expected distance                     8.000 km                   8.000 km
-
-      Chance of waiting for a refill
-      1. Depot                                    0%                         0%
-      2. A                                        0%                         0%
-      3. B                                     50.0%                      50.0%
-      4. A                                        0%                         0%
-
-      """,
-  }
+  expect run_round(round) == prints(Printout {
+    capacity: 10,
+    streets: ["Depot", "A", "B", "A"],
+    points: ["Depot", "Depot", "Depot", "Depot"],
+    refills_below: [9, 2, 1],
+    with_card: Figures("8.000 km", ["0%", "0%", "50.0%", "0%"]),
+    when_empty: Figures("8.000 km", ["0%", "0%", "50.0%", "0%"]),
+  })
 }
 
 test "a request isn't refused over an amount that can never be left" {
@@ -996,44 +881,10 @@ test "the `refill-up-to` that a request needs is an amount that can be left" {
 }
 
 test "a zero-width space after a stop's name gets the usual card" {
-  round = example.utf8_lossy().replace("stop Bazaar Road", "stop Bazaar Road\u{200b}")
-  expect run_round(round) == CommandResult {
-    stdout: """
-      DRIVER'S CARD
-
-      Start at Depot with a full tank of 12 drums.
-      Go straight to Luz Church Road.
-
-      1. Luz Church Road
-         If you run dry before the street is served, refill at Depot and come back.
-         0 to 12 drums left:  Go straight to Kutchery Road.
-
-      2. Kutchery Road
-         If you run dry before the street is served, refill at Canal Bank and come back.
-         0 to 1 drums left:   REFILL at Canal Bank, then go to Bazaar Road\u{200b}.
-         2 to 12 drums left:  Go straight to Bazaar Road\u{200b}.
-
-      3. Bazaar Road\u{200b}
-         If you run dry before the street is served, refill at Canal Bank and come back.
-         0 to 3 drums left:   REFILL at Canal Bank, then go to Nochikuppam.
-         4 to 12 drums left:  Go straight to Nochikuppam.
-
-      4. Nochikuppam
-         If you run dry before the street is served, refill at Canal Bank and come back.
-         When the street is served, return to Depot.
-
-      WHAT TO EXPECT                  With this card  Refilling only when empty
-
-      Expected distance                    11.686 km                  12.439 km
-
-      Chance of waiting for a refill
-      1. Luz Church Road                          0%                         0%
-      2. Kutchery Road                          7.5%                       7.5%
-      3. Bazaar Road\u{200b}                           39.2%                      54.2%
-      4. Nochikuppam                           17.0%                      39.8%
-
-      """,
-  }
+  name = "Bazaar Road\u{200b}"
+  round = example.utf8_lossy().replace("stop Bazaar Road", "stop {name}")
+  expect run_round(round)
+    == CommandResult { stdout: example_output.utf8_lossy().replace("Bazaar Road", name) }
 }
 
 test "invisible characters don't matter in a distance or a request" {
