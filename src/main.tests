@@ -213,46 +213,14 @@ test "requests are granted until the saving runs out" {
 
 test "a limit that's a fraction, with exact figures" {
   round = example.utf8_lossy() + "protect Bazaar Road: 1/3"
-  expect run_round(round, "--exact") == CommandResult {
-    stdout: """
-      DRIVER'S CARD
-
-      Start at Depot with a full tank of 12 drums.
-      Go straight to Luz Church Road.
-
-      1. Luz Church Road
-         If you run dry before the street is served, refill at Depot and come back.
-         0 to 12 drums left:  Go straight to Kutchery Road.
-
-      2. Kutchery Road
-         If you run dry before the street is served, refill at Canal Bank and come back.
-         0 to 4 drums left:   REFILL at Canal Bank, then go to Bazaar Road.
-         5 to 12 drums left:  Go straight to Bazaar Road.
-
-      3. Bazaar Road
-         If you run dry before the street is served, refill at Canal Bank and come back.
-         0 to 3 drums left:   REFILL at Canal Bank, then go to Nochikuppam.
-         4 to 12 drums left:  Go straight to Nochikuppam.
-
-      4. Nochikuppam
-         If you run dry before the street is served, refill at Canal Bank and come back.
-         When the street is served, return to Depot.
-
-      WHAT TO EXPECT                  With this card  Without protection  Refilling only when empty
-
-      Expected distance                  1487/125 km       23371/2000 km            149273/12000 km
-
-      Chance of waiting for a refill
-      1. Luz Church Road                           0                   0                          0
-      2. Kutchery Road                          3/40                3/40                       3/40
-      3. Bazaar Road                            1/30              47/120                      13/24
-      4. Nochikuppam                          29/100              17/100                    159/400
-
-      PROTECTION
-      Bazaar Road: granted, adds 421/2000 km.
-
-      """,
-  }
+  expect run_round(round, "--exact") == prints(Printout {
+    ..example_printout,
+    refills_below: [0, 5, 4],
+    with_card: Figures("1487/125 km", ["0", "3/40", "1/30", "29/100"]),
+    unprotected: Figures("23371/2000 km", ["0", "3/40", "47/120", "17/100"]),
+    when_empty: Figures("149273/12000 km", ["0", "3/40", "13/24", "159/400"]),
+    protection: ["Bazaar Road: granted, adds 421/2000 km."],
+  })
 }
 
 test "a request that isn't granted doesn't stop later ones" {
@@ -263,50 +231,18 @@ test "a request that isn't granted doesn't stop later ones" {
     protect Nochikuppam: 10%
     """
 
-  expect run_round(round) == CommandResult {
-    stdout: """
-      DRIVER'S CARD
-
-      Start at Depot with a full tank of 12 drums.
-      Go straight to Luz Church Road.
-
-      1. Luz Church Road
-         If you run dry before the street is served, refill at Depot and come back.
-         0 to 6 drums left:   REFILL at Depot, then go to Kutchery Road.
-         7 to 12 drums left:  Go straight to Kutchery Road.
-
-      2. Kutchery Road
-         If you run dry before the street is served, refill at Canal Bank and come back.
-         0 to 1 drums left:   REFILL at Canal Bank, then go to Bazaar Road.
-         2 to 12 drums left:  Go straight to Bazaar Road.
-
-      3. Bazaar Road
-         If you run dry before the street is served, refill at Canal Bank and come back.
-         0 to 7 drums left:   REFILL at Canal Bank, then go to Nochikuppam.
-         8 to 12 drums left:  Go straight to Nochikuppam.
-
-      4. Nochikuppam
-         If you run dry before the street is served, refill at Canal Bank and come back.
-         When the street is served, return to Depot.
-
-      WHAT TO EXPECT                  With this card  Without protection  Refilling only when empty
-
-      Expected distance                    12.290 km           11.686 km                  12.439 km
-
-      Chance of waiting for a refill
-      1. Luz Church Road                          0%                  0%                         0%
-      2. Kutchery Road                            0%                7.5%                       7.5%
-      3. Bazaar Road                           26.7%               39.2%                      54.2%
-      4. Nochikuppam                           10.0%               17.0%                      39.8%
-
-      PROTECTION
-      Every street: NOT GRANTED, 0.131 km longer than refilling only when empty.
-      Kutchery Road: granted, adds 0.572 km.
-      Bazaar Road: NOT GRANTED, 0.056 km longer than refilling only when empty.
-      Nochikuppam: granted, adds 0.033 km.
-
-      """,
-  }
+  expect run_round(round) == prints(Printout {
+    ..example_printout,
+    refills_below: [7, 2, 8],
+    with_card: Figures("12.290 km", ["0%", "0%", "26.7%", "10.0%"]),
+    unprotected: example_printout.with_card,
+    protection: [
+      "Every street: NOT GRANTED, 0.131 km longer than refilling only when empty.",
+      "Kutchery Road: granted, adds 0.572 km.",
+      "Bazaar Road: NOT GRANTED, 0.056 km longer than refilling only when empty.",
+      "Nochikuppam: granted, adds 0.033 km.",
+    ],
+  })
 }
 
 test "a looser request doesn't undo a stricter one" {
@@ -316,50 +252,18 @@ test "a looser request doesn't undo a stricter one" {
     protect Nochikuppam: 0%
     """
 
-  expect run_round(round) == CommandResult {
-    stdout: """
-      DRIVER'S CARD
-
-      Start at Depot with a full tank of 12 drums.
-      Go straight to Luz Church Road.
-
-      1. Luz Church Road
-         If you run dry before the street is served, refill at Depot and come back.
-         0 to 3 drums left:   REFILL at Depot, then go to Kutchery Road.
-         4 to 12 drums left:  Go straight to Kutchery Road.
-
-      2. Kutchery Road
-         If you run dry before the street is served, refill at Canal Bank and come back.
-         0 to 5 drums left:   REFILL at Canal Bank, then go to Bazaar Road.
-         6 to 12 drums left:  Go straight to Bazaar Road.
-
-      3. Bazaar Road
-         If you run dry before the street is served, refill at Canal Bank and come back.
-         0 to 7 drums left:   REFILL at Canal Bank, then go to Nochikuppam.
-         8 to 12 drums left:  Go straight to Nochikuppam.
-
-      4. Nochikuppam
-         If you run dry before the street is served, refill at Canal Bank and come back.
-         When the street is served, return to Depot.
-
-      WHAT TO EXPECT                  With this card  Without protection  Refilling only when empty
-
-      Expected distance                    12.033 km           11.686 km                  12.439 km
-
-      Chance of waiting for a refill
-      1. Luz Church Road                          0%                  0%                         0%
-      2. Kutchery Road                          7.5%                7.5%                       7.5%
-      3. Bazaar Road                              0%               39.2%                      54.2%
-      4. Nochikuppam                           10.0%               17.0%                      39.8%
-
-      PROTECTION
-      Every street: granted, adds 0.347 km.
-      Bazaar Road: granted, adds 0.000 km.
-      Nochikuppam: granted, adds 0.000 km.
-         4. Nochikuppam is over the limit even with a full tank.
-
-      """,
-  }
+  expect run_round(round) == prints(Printout {
+    ..example_printout,
+    refills_below: [4, 6, 8],
+    with_card: Figures("12.033 km", ["0%", "7.5%", "0%", "10.0%"]),
+    unprotected: example_printout.with_card,
+    protection: [
+      "Every street: granted, adds 0.347 km.",
+      "Bazaar Road: granted, adds 0.000 km.",
+      "Nochikuppam: granted, adds 0.000 km.",
+      "   4. Nochikuppam is over the limit even with a full tank.",
+    ],
+  })
 }
 
 test "a request covers both visits to its street, and is spelled as the first" {
@@ -382,82 +286,32 @@ test "a request covers both visits to its street, and is spelled as the first" {
     distance Lake <-> Market Lane: 3
     """
 
-  expect run_round(round) == CommandResult {
-    stdout: """
-      DRIVER'S CARD
-
-      Start at Depot with a full tank of 6 drums.
-      Go straight to Clinic Lane.
-
-      1. Clinic Lane
-         If you run dry before the street is served, refill at Lake and come back.
-         0 to 5 drums left:  REFILL at Lake, then go to Temple Street.
-         6 drums left:       Go straight to Temple Street.
-
-      2. Temple Street
-         If you run dry before the street is served, refill at Lake and come back.
-         0 to 2 drums left:  REFILL at Lake, then go to clinic lane.
-         3 to 6 drums left:  Go straight to clinic lane.
-
-      3. clinic lane
-         If you run dry before the street is served, refill at Lake and come back.
-         0 to 5 drums left:  REFILL at Lake, then go to Market Lane.
-         6 drums left:       Go straight to Market Lane.
-
-      4. Market Lane
-         If you run dry before the street is served, refill at Lake and come back.
-         When the street is served, return to Depot.
-
-      WHAT TO EXPECT                  With this card  Without protection  Refilling only when empty
-
-      Expected distance                    11.700 km           11.550 km                  14.300 km
-
-      Chance of waiting for a refill
-      1. Clinic Lane                              0%                  0%                         0%
-      2. Temple Street                            0%                  0%                         0%
-      3. clinic lane                              0%                5.0%                       5.0%
-      4. Market Lane                              0%                  0%                      50.0%
-
-      PROTECTION
-      Clinic Lane: granted, adds 0.150 km.
-
-      """,
-  }
+  expect run_round(round) == prints(Printout {
+    capacity: 6,
+    streets: ["Clinic Lane", "Temple Street", "clinic lane", "Market Lane"],
+    points: ["Lake", "Lake", "Lake", "Lake"],
+    refills_below: [6, 3, 6],
+    with_card: Figures("11.700 km", ["0%", "0%", "0%", "0%"]),
+    unprotected: Figures("11.550 km", ["0%", "0%", "5.0%", "0%"]),
+    when_empty: Figures("14.300 km", ["0%", "0%", "5.0%", "50.0%"]),
+    protection: ["Clinic Lane: granted, adds 0.150 km."],
+  })
 }
 
 test "a request that goes over by less than a metre isn't granted" {
   round = temple_round.replace("2 at 50%, 6 at 50%", "2 at 1/10000, 6 at 9999/10000")
     + "\nprotect Market Lane: 0%\nprotect-all 25%"
-  expect run_round(round) == CommandResult {
-    stdout: """
-      DRIVER'S CARD
-
-      Start at Depot with a full tank of 6 drums.
-      Go straight to Temple Street.
-
-      1. Temple Street
-         If you run dry before the street is served, refill at Lake and come back.
-         0 to 2 drums left:  REFILL at Lake, then go to Market Lane.
-         3 to 6 drums left:  Go straight to Market Lane.
-
-      2. Market Lane
-         If you run dry before the street is served, refill at Lake and come back.
-         When the street is served, return to Depot.
-
-      WHAT TO EXPECT                  With this card  Without protection  Refilling only when empty
-
-      Expected distance                     7.500 km            7.500 km                   7.500 km
-
-      Chance of waiting for a refill
-      1. Temple Street                            0%                  0%                         0%
-      2. Market Lane                           <0.1%               <0.1%                      <0.1%
-
-      PROTECTION
-      Market Lane: NOT GRANTED, <0.001 km longer than refilling only when empty.
-      Every street: granted, adds 0.000 km.
-
-      """,
-  }
+  figures = Figures("7.500 km", ["0%", "<0.1%"])
+  expect run_round(round) == prints(Printout {
+    ..temple_printout,
+    with_card: figures,
+    unprotected: figures,
+    when_empty: figures,
+    protection: [
+      "Market Lane: NOT GRANTED, <0.001 km longer than refilling only when empty.",
+      "Every street: granted, adds 0.000 km.",
+    ],
+  })
 }
 
 test "a mistake in a request exits with 1, by its line" {
@@ -480,34 +334,22 @@ const lake_round = """
   distance Lake <-> Market Lane: 1.1
   """
 
+const lake_printout = Printout {
+  capacity: 10,
+  streets: ["Temple Street", "Market Lane"],
+  points: ["Lake", "Lake"],
+  refills_below: [10],
+  with_card: Figures("7.100 km", ["0%", "0%"]),
+  when_empty: Figures("8.430 km", ["0%", "65.0%"]),
+}
+
 test "a tanker with more than `refill-up-to` goes straight" {
   round = "{lake_round}\nrefill-up-to 6"
-  expect run_round(round) == CommandResult {
-    stdout: """
-      DRIVER'S CARD
-
-      Start at Depot with a full tank of 10 drums.
-      Go straight to Temple Street.
-
-      1. Temple Street
-         If you run dry before the street is served, refill at Lake and come back.
-         0 to 6 drums left:   REFILL at Lake, then go to Market Lane.
-         7 to 10 drums left:  Go straight to Market Lane.
-
-      2. Market Lane
-         If you run dry before the street is served, refill at Lake and come back.
-         When the street is served, return to Depot.
-
-      WHAT TO EXPECT                  With this card  Refilling only when empty
-
-      Expected distance                     7.130 km                   8.430 km
-
-      Chance of waiting for a refill
-      1. Temple Street                            0%                         0%
-      2. Market Lane                            2.5%                      65.0%
-
-      """,
-  }
+  expect run_round(round) == prints(Printout {
+    ..lake_printout,
+    refills_below: [7],
+    with_card: Figures("7.130 km", ["0%", "2.5%"]),
+  })
 }
 
 test "`refill-up-to` changes the choice at an earlier stop" {
@@ -528,38 +370,14 @@ test "`refill-up-to` changes the choice at an earlier stop" {
     distance Lake <-> School Road: 2.4
     """
 
-  expect run_round(round, "--exact") == CommandResult {
-    stdout: """
-      DRIVER'S CARD
-
-      Start at Depot with a full tank of 6 drums.
-      Go straight to Temple Street.
-
-      1. Temple Street
-         If you run dry before the street is served, refill at Lake and come back.
-         0 to 1 drums left:  REFILL at Lake, then go to Market Lane.
-         2 to 6 drums left:  Go straight to Market Lane.
-
-      2. Market Lane
-         If you run dry before the street is served, refill at Lake and come back.
-         0 to 2 drums left:  REFILL at Lake, then go to School Road.
-         3 to 6 drums left:  Go straight to School Road.
-
-      3. School Road
-         If you run dry before the street is served, refill at Lake and come back.
-         When the street is served, return to Depot.
-
-      WHAT TO EXPECT                  With this card  Refilling only when empty
-
-      Expected distance                      56/5 km                    56/5 km
-
-      Chance of waiting for a refill
-      1. Temple Street                             0                          0
-      2. Market Lane                             1/2                        1/2
-      3. School Road                             1/4                        1/4
-
-      """,
-  }
+  expect run_round(round, "--exact") == prints(Printout {
+    capacity: 6,
+    streets: ["Temple Street", "Market Lane", "School Road"],
+    points: ["Lake", "Lake", "Lake"],
+    refills_below: [2, 3],
+    with_card: Figures("56/5 km", ["0", "1/2", "1/4"]),
+    when_empty: Figures("56/5 km", ["0", "1/2", "1/4"]),
+  })
 }
 
 test "`refill-up-to` keeps the full tank at the start from a shorter way" {
@@ -578,62 +396,16 @@ test "`refill-up-to` keeps the full tank at the start from a shorter way" {
     refill-up-to 0
     """
 
-  expect run_round(round) == CommandResult {
-    stdout: """
-      DRIVER'S CARD
-
-      Start at Depot with a full tank of 6 drums.
-      Go straight to Temple Street.
-
-      1. Temple Street
-         If you run dry before the street is served, refill at Lake and come back.
-         0 drums left:       REFILL at Lake, then go to Market Lane.
-         1 to 6 drums left:  Go straight to Market Lane.
-
-      2. Market Lane
-         If you run dry before the street is served, refill at Lake and come back.
-         When the street is served, return to Depot.
-
-      WHAT TO EXPECT                  With this card  Refilling only when empty
-
-      Expected distance                     9.750 km                   9.750 km
-
-      Chance of waiting for a refill
-      1. Temple Street                            0%                         0%
-      2. Market Lane                           50.0%                      50.0%
-
-      """,
-  }
+  expect run_round(round) == prints(Printout {
+    ..temple_printout,
+    refills_below: [1],
+    with_card: Figures("9.750 km", ["0%", "50.0%"]),
+    when_empty: Figures("9.750 km", ["0%", "50.0%"]),
+  })
 }
 
 test "the largest `refill-up-to` changes nothing" {
-  round = "{lake_round}\nREFILL-UP-TO  100000"
-  expect run_round(round) == CommandResult {
-    stdout: """
-      DRIVER'S CARD
-
-      Start at Depot with a full tank of 10 drums.
-      Go straight to Temple Street.
-
-      1. Temple Street
-         If you run dry before the street is served, refill at Lake and come back.
-         0 to 9 drums left:  REFILL at Lake, then go to Market Lane.
-         10 drums left:      Go straight to Market Lane.
-
-      2. Market Lane
-         If you run dry before the street is served, refill at Lake and come back.
-         When the street is served, return to Depot.
-
-      WHAT TO EXPECT                  With this card  Refilling only when empty
-
-      Expected distance                     7.100 km                   8.430 km
-
-      Chance of waiting for a refill
-      1. Temple Street                            0%                         0%
-      2. Market Lane                              0%                      65.0%
-
-      """,
-  }
+  expect run_round("{lake_round}\nREFILL-UP-TO  100000") == prints(lake_printout)
 }
 
 test "the plans with and without protection both keep to `refill-up-to`" {
@@ -655,41 +427,16 @@ test "the plans with and without protection both keep to `refill-up-to`" {
     protect Clinic Lane: 0%
     """
 
-  expect run_round(round) == CommandResult {
-    stdout: """
-      DRIVER'S CARD
-
-      Start at Depot with a full tank of 10 drums.
-      Go straight to Temple Street.
-
-      1. Temple Street
-         If you run dry before the street is served, refill at Lake and come back.
-         0 to 5 drums left:   REFILL at Lake, then go to Market Lane.
-         6 to 10 drums left:  Go straight to Market Lane.
-
-      2. Market Lane
-         If you run dry before the street is served, refill at Lake and come back.
-         0 to 2 drums left:   REFILL at Lake, then go to Clinic Lane.
-         3 to 10 drums left:  Go straight to Clinic Lane.
-
-      3. Clinic Lane
-         If you run dry before the street is served, refill at Lake and come back.
-         When the street is served, return to Depot.
-
-      WHAT TO EXPECT                  With this card  Without protection  Refilling only when empty
-
-      Expected distance                     8.150 km            7.994 km                   8.966 km
-
-      Chance of waiting for a refill
-      1. Temple Street                            0%                  0%                         0%
-      2. Market Lane                           15.0%               15.0%                      65.0%
-      3. Clinic Lane                              0%                1.0%                       1.5%
-
-      PROTECTION
-      Clinic Lane: granted, adds 0.156 km.
-
-      """,
-  }
+  expect run_round(round) == prints(Printout {
+    capacity: 10,
+    streets: ["Temple Street", "Market Lane", "Clinic Lane"],
+    points: ["Lake", "Lake", "Lake"],
+    refills_below: [6, 3],
+    with_card: Figures("8.150 km", ["0%", "15.0%", "0%"]),
+    unprotected: Figures("7.994 km", ["0%", "15.0%", "1.0%"]),
+    when_empty: Figures("8.966 km", ["0%", "65.0%", "1.5%"]),
+    protection: ["Clinic Lane: granted, adds 0.156 km."],
+  })
 }
 
 test "a request is granted only if `refill-up-to` allows the refills that it needs" {
@@ -783,47 +530,14 @@ test "a request isn't refused over an amount that can never be left" {
       .replace("4 at 50%, 8 at 40%, 14 at 10%", "2 at 90%, 6 at 10%")
     + "refill-up-to 5\nprotect-all 0%"
 
-  expect run_round(round) == CommandResult {
-    stdout: """
-      DRIVER'S CARD
-
-      Start at Depot with a full tank of 12 drums.
-      Go straight to Luz Church Road.
-
-      1. Luz Church Road
-         If you run dry before the street is served, refill at Depot and come back.
-         0 to 5 drums left:   REFILL at Depot, then go to Kutchery Road.
-         6 to 12 drums left:  Go straight to Kutchery Road.
-
-      2. Kutchery Road
-         If you run dry before the street is served, refill at Canal Bank and come back.
-         0 to 5 drums left:   REFILL at Canal Bank, then go to Bazaar Road.
-         6 to 12 drums left:  Go straight to Bazaar Road.
-
-      3. Bazaar Road
-         If you run dry before the street is served, refill at Canal Bank and come back.
-         0 to 5 drums left:   REFILL at Canal Bank, then go to Nochikuppam.
-         6 to 12 drums left:  Go straight to Nochikuppam.
-
-      4. Nochikuppam
-         If you run dry before the street is served, refill at Canal Bank and come back.
-         When the street is served, return to Depot.
-
-      WHAT TO EXPECT                  With this card  Without protection  Refilling only when empty
-
-      Expected distance                    10.435 km           10.274 km                  11.142 km
-
-      Chance of waiting for a refill
-      1. Luz Church Road                          0%                  0%                         0%
-      2. Kutchery Road                            0%                  0%                         0%
-      3. Bazaar Road                              0%                  0%                      48.3%
-      4. Nochikuppam                              0%                1.0%                      15.8%
-
-      PROTECTION
-      Every street: granted, adds 0.161 km.
-
-      """,
-  }
+  expect run_round(round) == prints(Printout {
+    ..example_printout,
+    refills_below: [6, 6, 6],
+    with_card: Figures("10.435 km", ["0%", "0%", "0%", "0%"]),
+    unprotected: Figures("10.274 km", ["0%", "0%", "0%", "1.0%"]),
+    when_empty: Figures("11.142 km", ["0%", "0%", "48.3%", "15.8%"]),
+    protection: ["Every street: granted, adds 0.161 km."],
+  })
 }
 
 test "the `refill-up-to` that a request needs is an amount that can be left" {
@@ -843,41 +557,16 @@ test "the `refill-up-to` that a request needs is an amount that can be left" {
     protect C: 0%
     """
 
-  expect run_round(round) == CommandResult {
-    stdout: """
-      DRIVER'S CARD
-
-      Start at Depot with a full tank of 10 drums.
-      Go straight to A.
-
-      1. A
-         If you run dry before the street is served, refill at Depot and come back.
-         0 to 3 drums left:   REFILL at Depot, then go to B.
-         4 to 10 drums left:  Go straight to B.
-
-      2. B
-         If you run dry before the street is served, refill at Depot and come back.
-         0 to 4 drums left:   REFILL at Depot, then go to C.
-         5 to 10 drums left:  Go straight to C.
-
-      3. C
-         If you run dry before the street is served, refill at Depot and come back.
-         When the street is served, return to Depot.
-
-      WHAT TO EXPECT                  With this card  Without protection  Refilling only when empty
-
-      Expected distance                     5.000 km            5.000 km                   5.000 km
-
-      Chance of waiting for a refill
-      1. A                                        0%                  0%                         0%
-      2. B                                        0%                  0%                         0%
-      3. C                                        0%                  0%                      25.0%
-
-      PROTECTION
-      C: NOT GRANTED, needs refill-up-to 7 or more.
-
-      """,
-  }
+  expect run_round(round) == prints(Printout {
+    capacity: 10,
+    streets: ["A", "B", "C"],
+    points: ["Depot", "Depot", "Depot"],
+    refills_below: [4, 5],
+    with_card: Figures("5.000 km", ["0%", "0%", "0%"]),
+    unprotected: Figures("5.000 km", ["0%", "0%", "0%"]),
+    when_empty: Figures("5.000 km", ["0%", "0%", "25.0%"]),
+    protection: ["C: NOT GRANTED, needs refill-up-to 7 or more."],
+  })
 }
 
 test "a zero-width space after a stop's name gets the usual card" {
@@ -906,41 +595,17 @@ test "invisible characters don't matter in a distance or a request" {
     protect Clinic\u{200e}: 0%
     """
 
-  expect run_round(round) == CommandResult {
-    stdout: """
-      DRIVER'S CARD
-
-      Start at Depot with a full tank of 10 drums.
-      Go straight to A.
-
-      1. A
-         If you run dry before the street is served, refill at Lake and come back.
-         0 to 2 drums left:   REFILL at Lake, then go to Clinic.
-         3 to 10 drums left:  Go straight to Clinic.
-
-      2. Clinic
-         If you run dry before the street is served, refill at Lake and come back.
-         0 to 1 drums left:   REFILL at Lake, then go to B.
-         2 to 10 drums left:  Go straight to B.
-
-      3. B
-         If you run dry before the street is served, refill at Lake and come back.
-         When the street is served, return to Depot.
-
-      WHAT TO EXPECT                  With this card  Without protection  Refilling only when empty
-
-      Expected distance                     8.920 km            8.920 km                   8.920 km
-
-      Chance of waiting for a refill
-      1. A                                        0%                  0%                         0%
-      2. Clinic                                 1.0%                1.0%                       1.0%
-      3. B                                        0%                  0%                         0%
-
-      PROTECTION
-      Clinic: NOT GRANTED, 0.080 km longer than refilling only when empty.
-
-      """,
-  }
+  figures = Figures("8.920 km", ["0%", "1.0%", "0%"])
+  expect run_round(round) == prints(Printout {
+    capacity: 10,
+    streets: ["A", "Clinic", "B"],
+    points: ["Lake", "Lake", "Lake"],
+    refills_below: [3, 2],
+    with_card: figures,
+    unprotected: figures,
+    when_empty: figures,
+    protection: ["Clinic: NOT GRANTED, 0.080 km longer than refilling only when empty."],
+  })
 }
 
 test "an invisible character doesn't hide a street that comes twice in a row" {
