@@ -4,8 +4,10 @@ import ./printout { Figures, Printout }
 
 with scenarios
 
-const example: [u8] = embed "../examples/mylapore.txt"
-const example_output: [u8] = embed "../examples/mylapore.out"
+// ---- Shared rounds, and what they print ----
+
+const example: Str = embed "../examples/mylapore.txt"
+const example_output: Str = embed "../examples/mylapore.out"
 
 const example_printout = Printout {
   capacity: 12,
@@ -16,17 +18,53 @@ const example_printout = Printout {
   when_empty: Figures("12.439 km", ["0%", "7.5%", "54.2%", "39.8%"]),
 }
 
-// Half the time the first street leaves 1 drum, and then going straight costs 1 + 2/3 * 4 km, where
-// a refill costs 3. The other legs add 1 and 2.
-const two_streets = """
-  capacity 2
+// Temple Street takes the whole tank on half of all days.
+const temple_round = """
+  capacity 6
   start Depot
-  stop A: 1 at 50%, 2 at 50%
-  stop B: 1 at 1/3, 2 at 2/3
-  distance Depot <-> A: 1
-  distance A <-> B: 1
-  distance B <-> Depot: 2
+  fill Lake
+  stop Temple Street: 2 at 50%, 6 at 50%
+  stop Market Lane: 3 at 75%, 5 at 25%
+  distance Depot <-> Temple Street: 2
+  distance Temple Street <-> Market Lane: 1
+  distance Market Lane <-> Depot: 3
+  distance Lake <-> Temple Street: 1
+  distance Lake <-> Market Lane: 1.5
   """
+
+const temple_printout = Printout {
+  capacity: 6,
+  streets: ["Temple Street", "Market Lane"],
+  points: ["Lake", "Lake"],
+  refills_below: [3],
+  with_card: Figures("7.125 km", ["0%", "12.5%"]),
+  when_empty: Figures("7.125 km", ["0%", "12.5%"]),
+}
+
+// The lake is almost on the way, so with 9 drums left a refill saves 120 metres.
+const lake_round = """
+  capacity 10
+  start Depot
+  fill Lake
+  stop Temple Street: 1 at 25%, 4 at 25%, 8 at 50%
+  stop Market Lane: 3 at 50%, 7 at 40%, 10 at 10%
+  distance Depot <-> Temple Street: 2
+  distance Temple Street <-> Market Lane: 2
+  distance Market Lane <-> Depot: 3
+  distance Lake <-> Temple Street: 1
+  distance Lake <-> Market Lane: 1.1
+  """
+
+const lake_printout = Printout {
+  capacity: 10,
+  streets: ["Temple Street", "Market Lane"],
+  points: ["Lake", "Lake"],
+  refills_below: [10],
+  with_card: Figures("7.100 km", ["0%", "0%"]),
+  when_empty: Figures("8.430 km", ["0%", "65.0%"]),
+}
+
+// ---- Running the program ----
 
 fn with_tool(scene: fn()) {
   files: [(Str, [u8])] = [("round", example), ("bad", "capacity 2\nstart\n"), ("binary", [255])]
@@ -49,13 +87,27 @@ fn refused(message: Str, file: Str = "-") -> CommandResult {
   CommandResult { exit_code: 1, stderr: "refill: {file}: {message}\n" }
 }
 
+// ---- The card and its figures ----
+
 test "the example round" {
-  expect run("round") == CommandResult { stdout: example_output.utf8_lossy() }
-  expect example_printout.text() == example_output.utf8_lossy()
+  expect run("round") == CommandResult { stdout: example_output }
+  expect example_printout.text() == example_output
 }
 
 test "exact figures for a round that's worked by hand, from standard input" {
-  expect run_round(two_streets, "--exact") == CommandResult {
+  // Half the time the first street leaves 1 drum, and then going straight costs 1 + 2/3 * 4 km,
+  // where a refill costs 3. The other legs add 1 and 2.
+  round = """
+    capacity 2
+    start Depot
+    stop A: 1 at 50%, 2 at 50%
+    stop B: 1 at 1/3, 2 at 2/3
+    distance Depot <-> A: 1
+    distance A <-> B: 1
+    distance B <-> Depot: 2
+    """
+
+  expect run_round(round, "--exact") == CommandResult {
     stdout: """
       DRIVER'S CARD
 
@@ -83,29 +135,6 @@ test "exact figures for a round that's worked by hand, from standard input" {
   }
 }
 
-// Temple Street takes the whole tank on half of all days.
-const temple_round = """
-  capacity 6
-  start Depot
-  fill Lake
-  stop Temple Street: 2 at 50%, 6 at 50%
-  stop Market Lane: 3 at 75%, 5 at 25%
-  distance Depot <-> Temple Street: 2
-  distance Temple Street <-> Market Lane: 1
-  distance Market Lane <-> Depot: 3
-  distance Lake <-> Temple Street: 1
-  distance Lake <-> Market Lane: 1.5
-  """
-
-const temple_printout = Printout {
-  capacity: 6,
-  streets: ["Temple Street", "Market Lane"],
-  points: ["Lake", "Lake"],
-  refills_below: [3],
-  with_card: Figures("7.125 km", ["0%", "12.5%"]),
-  when_empty: Figures("7.125 km", ["0%", "12.5%"]),
-}
-
 test "a driver who serves a street with his last drum isn't told to come back" {
   expect run_round(temple_round) == prints(temple_printout)
 }
@@ -129,6 +158,32 @@ test "a street that's a filling point waits if it wants more than was brought" {
   })
 }
 
+test "the start may be a stop, a street may come again, and a point may go unused" {
+  round = """
+    capacity 10
+    start Depot
+    fill Lake
+    stop Depot: 1 at 100%
+    stop A: 7 at 100%
+    stop B: 1 at 50%, 5 at 50%
+    stop A: 1 at 100%
+    distance Depot <-> A: 2
+    distance A <-> B: 1
+    distance B <-> Depot: 2
+    distance A -> Lake: 9
+    distance Lake -> B: 9
+    """
+
+  expect run_round(round) == prints(Printout {
+    capacity: 10,
+    streets: ["Depot", "A", "B", "A"],
+    points: ["Depot", "Depot", "Depot", "Depot"],
+    refills_below: [9, 2, 1],
+    with_card: Figures("8.000 km", ["0%", "0%", "50.0%", "0%"]),
+    when_empty: Figures("8.000 km", ["0%", "0%", "50.0%", "0%"]),
+  })
+}
+
 test "a street that waits on one day in 10^30 isn't shown as 0%" {
   // B waits only if it and A both want their larger amount.
   round = """
@@ -148,18 +203,6 @@ test "a street that waits on one day in 10^30 isn't shown as 0%" {
     3. A                                    >99.9%                     >99.9%
 
     """)
-}
-
-test "a mistake in the round exits with 1, and prints no card" {
-  expect run("bad") == refused("line 2: a place needs a name", file: "bad")
-  expect run_round("") == refused("there's no `capacity` line")
-  expect run("binary") == refused("this isn't UTF-8 text", file: "binary")
-}
-
-test "a slip in the capacity is refused by its line, with the limit" {
-  capacity = each("100001", "120000000000", "9".repeat(30), "9".repeat(10_000))
-  round = "# A slip of the finger\n" + temple_round.replace("capacity 6", "capacity {capacity}")
-  expect run_round(round) == refused("line 2: the tank can hold at most 100000 drums")
 }
 
 test "the largest tank is planned for" {
@@ -190,8 +233,10 @@ test "a street may want more than the largest tank holds" {
   })
 }
 
+// ---- Requests ----
+
 test "requests are granted until the saving runs out" {
-  round = example.utf8_lossy() + """
+  round = example + """
     protect Bazaar Road: 0%
     protect Nochikuppam: 5%
     protect-all 0%
@@ -212,7 +257,7 @@ test "requests are granted until the saving runs out" {
 }
 
 test "a limit that's a fraction, with exact figures" {
-  round = example.utf8_lossy() + "protect Bazaar Road: 1/3"
+  round = example + "protect Bazaar Road: 1/3"
   expect run_round(round, "--exact") == prints(Printout {
     ..example_printout,
     refills_below: [0, 5, 4],
@@ -224,7 +269,7 @@ test "a limit that's a fraction, with exact figures" {
 }
 
 test "a request that isn't granted doesn't stop later ones" {
-  round = example.utf8_lossy() + """
+  round = example + """
     protect-all 0%
     protect Kutchery Road: 0%
     protect Bazaar Road: 0%
@@ -246,7 +291,7 @@ test "a request that isn't granted doesn't stop later ones" {
 }
 
 test "a looser request doesn't undo a stricter one" {
-  round = example.utf8_lossy() + """
+  round = example + """
     protect-all 30%
     protect Bazaar Road: 50%
     protect Nochikuppam: 0%
@@ -314,34 +359,7 @@ test "a request that goes over by less than a metre isn't granted" {
   })
 }
 
-test "a mistake in a request exits with 1, by its line" {
-  twice = "{temple_round}\nprotect Market Lane: 0%\nprotect market lane: 10%"
-  expect run_round("{temple_round}\nprotect Lake: 0%") == refused("line 11: Lake isn't a stop")
-  expect run_round(twice) == refused("line 12: `protect market lane` is given twice")
-}
-
-// The lake is almost on the way, so with 9 drums left a refill saves 120 metres.
-const lake_round = """
-  capacity 10
-  start Depot
-  fill Lake
-  stop Temple Street: 1 at 25%, 4 at 25%, 8 at 50%
-  stop Market Lane: 3 at 50%, 7 at 40%, 10 at 10%
-  distance Depot <-> Temple Street: 2
-  distance Temple Street <-> Market Lane: 2
-  distance Market Lane <-> Depot: 3
-  distance Lake <-> Temple Street: 1
-  distance Lake <-> Market Lane: 1.1
-  """
-
-const lake_printout = Printout {
-  capacity: 10,
-  streets: ["Temple Street", "Market Lane"],
-  points: ["Lake", "Lake"],
-  refills_below: [10],
-  with_card: Figures("7.100 km", ["0%", "0%"]),
-  when_empty: Figures("8.430 km", ["0%", "65.0%"]),
-}
+// ---- `refill-up-to` ----
 
 test "a tanker with more than `refill-up-to` goes straight" {
   round = "{lake_round}\nrefill-up-to 6"
@@ -408,6 +426,8 @@ test "the largest `refill-up-to` changes nothing" {
   expect run_round("{lake_round}\nREFILL-UP-TO  100000") == prints(lake_printout)
 }
 
+// ---- Requests and `refill-up-to` together ----
+
 test "the plans with and without protection both keep to `refill-up-to`" {
   round = """
     capacity 10
@@ -459,73 +479,10 @@ test "a request is granted only if `refill-up-to` allows the refills that it nee
     .contains("Market Lane: granted")
 }
 
-test "a mistake in `refill-up-to` exits with 1, by its line" {
-  (round, message) = each(
-    ("{lake_round}\nrefill-up-to 2.5", "line 11: `2.5` isn't a whole number of drums"),
-    ("{lake_round}\nrefill-up-to 100001", "line 11: `refill-up-to` can be at most 100000 drums"),
-    ("refill-up-to 4\n{lake_round}\nrefill-up-to 4", "line 12: `refill-up-to` is given twice"),
-  )
-
-  expect run_round(round) == refused(message)
-}
-
-test "a filling point that the tanker can leave but never reach is refused" {
-  round = """
-    capacity 10
-    start Depot
-    fill Lake
-    stop A: 8 at 100%
-    stop B: 1 at 50%, 5 at 50%
-    distance Depot <-> A: 5
-    distance A <-> B: 1
-    distance B <-> Depot: 5
-    distance Lake -> A: 0.6
-    distance Lake -> B: 0.6
-    """
-
-  expect run_round(round)
-    == refused("the filling point Lake doesn't have both distances for any refill")
-
-  expect run_round(round.replace("Lake ->", "Lake <->")).stdout
-    .contains("Expected distance                    11.200 km")
-}
-
-test "a `stop` line that's pasted twice is refused by the later line" {
-  line = "stop Bazaar Road: 3 at 1/3, 5 at 1/3, 6 at 1/3\n"
-  round = example.utf8_lossy().replace(line, line.repeat(2))
-  expect run_round(round) == refused("line 9: Bazaar Road is a stop twice in a row")
-}
-
-test "the start may be a stop, a street may come again, and a point may go unused" {
-  round = """
-    capacity 10
-    start Depot
-    fill Lake
-    stop Depot: 1 at 100%
-    stop A: 7 at 100%
-    stop B: 1 at 50%, 5 at 50%
-    stop A: 1 at 100%
-    distance Depot <-> A: 2
-    distance A <-> B: 1
-    distance B <-> Depot: 2
-    distance A -> Lake: 9
-    distance Lake -> B: 9
-    """
-
-  expect run_round(round) == prints(Printout {
-    capacity: 10,
-    streets: ["Depot", "A", "B", "A"],
-    points: ["Depot", "Depot", "Depot", "Depot"],
-    refills_below: [9, 2, 1],
-    with_card: Figures("8.000 km", ["0%", "0%", "50.0%", "0%"]),
-    when_empty: Figures("8.000 km", ["0%", "0%", "50.0%", "0%"]),
-  })
-}
-
 test "a request isn't refused over an amount that can never be left" {
   // Luz Church Road always leaves at least 7 drums, though Kutchery Road would need a refill
   // with 6.
-  round = example.utf8_lossy()
+  round = example
       .replace("6 at 25%", "5 at 25%")
       .replace("4 at 50%, 8 at 40%, 14 at 10%", "2 at 90%, 6 at 10%")
     + "refill-up-to 5\nprotect-all 0%"
@@ -569,11 +526,12 @@ test "the `refill-up-to` that a request needs is an amount that can be left" {
   })
 }
 
+// ---- Invisible characters in names ----
+
 test "a zero-width space after a stop's name gets the usual card" {
   name = "Bazaar Road\u{200b}"
-  round = example.utf8_lossy().replace("stop Bazaar Road", "stop {name}")
-  expect run_round(round)
-    == CommandResult { stdout: example_output.utf8_lossy().replace("Bazaar Road", name) }
+  round = example.replace("stop Bazaar Road", "stop {name}")
+  expect run_round(round) == CommandResult { stdout: example_output.replace("Bazaar Road", name) }
 }
 
 test "invisible characters don't matter in a distance or a request" {
@@ -620,6 +578,65 @@ test "an invisible character doesn't hide a street that comes twice in a row" {
 
   expect run_round(round) == refused("line 6: TEMPLE \u{200b} Street is a stop twice in a row")
 }
+
+// ---- Mistakes in a round ----
+
+test "a mistake in the round exits with 1, and prints no card" {
+  expect run("bad") == refused("line 2: a place needs a name", file: "bad")
+  expect run_round("") == refused("there's no `capacity` line")
+  expect run("binary") == refused("this isn't UTF-8 text", file: "binary")
+}
+
+test "a slip in the capacity is refused by its line, with the limit" {
+  capacity = each("100001", "120000000000", "9".repeat(30), "9".repeat(10_000))
+  round = "# A slip of the finger\n" + temple_round.replace("capacity 6", "capacity {capacity}")
+  expect run_round(round) == refused("line 2: the tank can hold at most 100000 drums")
+}
+
+test "a `stop` line that's pasted twice is refused by the later line" {
+  line = "stop Bazaar Road: 3 at 1/3, 5 at 1/3, 6 at 1/3\n"
+  round = example.replace(line, line.repeat(2))
+  expect run_round(round) == refused("line 9: Bazaar Road is a stop twice in a row")
+}
+
+test "a filling point that the tanker can leave but never reach is refused" {
+  round = """
+    capacity 10
+    start Depot
+    fill Lake
+    stop A: 8 at 100%
+    stop B: 1 at 50%, 5 at 50%
+    distance Depot <-> A: 5
+    distance A <-> B: 1
+    distance B <-> Depot: 5
+    distance Lake -> A: 0.6
+    distance Lake -> B: 0.6
+    """
+
+  expect run_round(round)
+    == refused("the filling point Lake doesn't have both distances for any refill")
+
+  expect run_round(round.replace("Lake ->", "Lake <->")).stdout
+    .contains("Expected distance                    11.200 km")
+}
+
+test "a mistake in a request exits with 1, by its line" {
+  twice = "{temple_round}\nprotect Market Lane: 0%\nprotect market lane: 10%"
+  expect run_round("{temple_round}\nprotect Lake: 0%") == refused("line 11: Lake isn't a stop")
+  expect run_round(twice) == refused("line 12: `protect market lane` is given twice")
+}
+
+test "a mistake in `refill-up-to` exits with 1, by its line" {
+  (round, message) = each(
+    ("{lake_round}\nrefill-up-to 2.5", "line 11: `2.5` isn't a whole number of drums"),
+    ("{lake_round}\nrefill-up-to 100001", "line 11: `refill-up-to` can be at most 100000 drums"),
+    ("refill-up-to 4\n{lake_round}\nrefill-up-to 4", "line 12: `refill-up-to` is given twice"),
+  )
+
+  expect run_round(round) == refused(message)
+}
+
+// ---- The command line and lost output ----
 
 test "a missing file or a wrong command line exits with 2" {
   expect run("none")
