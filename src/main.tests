@@ -18,6 +18,12 @@ const example_printout = Printout {
   when_empty: Figures("12.439 km", ["0%", "7.5%", "54.2%", "39.8%"]),
 }
 
+const exact_example_printout = Printout {
+  ..example_printout,
+  with_card: Figures("23371/2000 km", ["0", "3/40", "47/120", "17/100"]),
+  when_empty: Figures("149273/12000 km", ["0", "3/40", "13/24", "159/400"]),
+}
+
 // Temple Street takes the whole tank on half of all days.
 const temple_round = """
   capacity 6
@@ -137,6 +143,80 @@ test "exact figures for a round that's worked by hand, from standard input" {
 
 test "a driver who serves a street with his last drum isn't told to come back" {
   expect run_round(temple_round) == prints(temple_printout)
+}
+
+test "on a tie, the card says to refill if there's room and the next street may want more" {
+  // After Temple Street, the way by the lake is 1 km longer. So is the expected emergency trip
+  // with 2 or 3 drums left.
+  round = """
+    capacity 4
+    fill Lake
+    start Depot
+    stop Temple Street: 1 at 50%, 3 at 50%
+    stop Market Lane: 2 at 50%, 4 at 50%
+    distance Depot <-> Temple Street: 2
+    distance Lake <-> Temple Street: 2
+    distance Temple Street <-> Market Lane: 2
+    distance Lake <-> Market Lane: 1
+    distance Depot <-> Market Lane: 1
+    """
+
+  // Lake and Depot are equally good for each refill, and Lake is listed first.
+  expect run_round(round) == prints(Printout {
+    ..temple_printout,
+    capacity: 4,
+    refills_below: [4],
+    with_card: Figures("6.000 km", ["0%", "0%"]),
+    when_empty: Figures("6.500 km", ["0%", "75.0%"]),
+  })
+}
+
+test "by distance alone, a full tanker may refill and an empty one may go straight on" {
+  round = """
+    capacity 5
+    start Depot
+    fill Lake
+    stop Temple Street: 5 at 100%
+    stop Market Lane: 0 at 90%, 2 at 10%
+    distance Depot -> Temple Street: 3
+    distance Depot -> Lake: 1
+    distance Lake <-> Temple Street: 1
+    distance Temple Street -> Market Lane: 1
+    distance Lake <-> Market Lane: 1.5
+    distance Market Lane -> Depot: 2
+    """
+
+  expect run_round(round) == prints(Printout {
+    ..temple_printout,
+    capacity: 5,
+    first_refill: "Lake",
+    refills_below: [0],
+    with_card: Figures("5.300 km", ["0%", "10.0%"]),
+    when_empty: Figures("7.500 km", ["0%", "0%"]),
+  })
+}
+
+test "the smallest tank, in a file from Windows with oddly written names and distances" {
+  round = """
+    # Typed on Windows
+    capacity 1
+    start Depot
+    stop #4, Block B: 1 at 0.01%, 2 at 99.99%
+    stop Market Lane: 3 at 100%
+    distance Depot <-> #4, Block B: 1.5000 km
+    distance #4, Block B <-> Market Lane: 0.25
+    distance Market Lane <-> Depot: 1e0
+
+    """
+
+  expect run_round(round.replace("\n", "\r\n")) == prints(Printout {
+    capacity: 1,
+    streets: ["#4, Block B", "Market Lane"],
+    points: ["Depot", "Depot"],
+    refills_below: [0],
+    with_card: Figures("11.750 km", [">99.9%", "100%"]),
+    when_empty: Figures("12.000 km", [">99.9%", "100%"]),
+  })
 }
 
 test "a street that's a filling point waits if it wants more than was brought" {
@@ -259,11 +339,10 @@ test "requests are granted until the saving runs out" {
 test "a limit that's a fraction, with exact figures" {
   round = example + "protect Bazaar Road: 1/3"
   expect run_round(round, "--exact") == prints(Printout {
-    ..example_printout,
+    ..exact_example_printout,
     refills_below: [0, 5, 4],
     with_card: Figures("1487/125 km", ["0", "3/40", "1/30", "29/100"]),
-    unprotected: Figures("23371/2000 km", ["0", "3/40", "47/120", "17/100"]),
-    when_empty: Figures("149273/12000 km", ["0", "3/40", "13/24", "159/400"]),
+    unprotected: exact_example_printout.with_card,
     protection: ["Bazaar Road: granted, adds 421/2000 km."],
   })
 }
@@ -479,6 +558,20 @@ test "a request is granted only if `refill-up-to` allows the refills that it nee
     .contains("Market Lane: granted")
 }
 
+test "a request that's ruled out leaves the saving to a later one, with exact figures" {
+  round = example + "refill-up-to 5\nprotect Nochikuppam: 5%\nprotect Bazaar Road: 0%"
+  expect run_round(round, "--exact") == prints(Printout {
+    ..exact_example_printout,
+    refills_below: [0, 6, 4],
+    with_card: Figures("3587/300 km", ["0", "3/40", "0", "19/60"]),
+    unprotected: exact_example_printout.with_card,
+    protection: [
+      "Nochikuppam: NOT GRANTED, needs refill-up-to 7 or more.",
+      "Bazaar Road: granted, adds 1627/6000 km.",
+    ],
+  })
+}
+
 test "a request isn't refused over an amount that can never be left" {
   // Luz Church Road always leaves at least 7 drums, though Kutchery Road would need a refill
   // with 6.
@@ -593,6 +686,11 @@ test "a slip in the capacity is refused by its line, with the limit" {
   expect run_round(round) == refused("line 2: the tank can hold at most 100000 drums")
 }
 
+test "thirds that are written as 33.3% are refused by their line" {
+  expect run_round(example.replace("1/3", "33.3%"))
+    == refused("line 8: the chances add up to less than 100%")
+}
+
 test "a `stop` line that's pasted twice is refused by the later line" {
   line = "stop Bazaar Road: 3 at 1/3, 5 at 1/3, 6 at 1/3\n"
   round = example.replace(line, line.repeat(2))
@@ -618,6 +716,14 @@ test "a filling point that the tanker can leave but never reach is refused" {
 
   expect run_round(round.replace("Lake ->", "Lake <->")).stdout
     .contains("Expected distance                    11.200 km")
+}
+
+test "a missing distance is reported after a point with no distances, but before one with some" {
+  round = example.replace("distance Kutchery Road <-> Bazaar Road: 0.6\n", "") + "fill Well\n"
+  expect run_round(round)
+    == refused("the filling point Well isn't a stop, and no distance is given to or from it")
+  expect run_round(round + "distance Well -> Depot: 1")
+    == refused("no distance is given from Kutchery Road to Bazaar Road")
 }
 
 test "a mistake in a request exits with 1, by its line" {

@@ -13,6 +13,7 @@ pub data Printout {
   capacity: Int,
   streets: List<Text>,
   points: List<Text>,  // for each street, where to refill on running dry there or on leaving it
+  first_refill: Text? = none,  // where to refill on the way to the first street, if anywhere
 
   // After each street but the last, the card says REFILL with fewer drums left than this, and
   // otherwise to go straight.
@@ -33,7 +34,7 @@ pub fn Printout.text(self) -> Text {
 }
 
 fn Printout.opening(self) -> List<Text> {
-  ["Start at Depot with a full tank of {drums(@capacity)}.", "Go straight to {@streets[0]}."]
+  ["Start at Depot with a full tank of {drums(@capacity)}.", order(@first_refill, @streets[0])]
 }
 
 fn Printout.street_part(self, at: Int) -> List<Text> {
@@ -47,12 +48,12 @@ fn Printout.street_part(self, at: Int) -> List<Text> {
   least_straight = @refills_below[at]
   var rows = List<(Text, Text)>()
   if least_straight > 0 {
-    rows.push((amounts_left(0, least_straight - 1), "REFILL at {point}, then go to {next}."))
+    rows.push((amounts_left(0, least_straight - 1), order(point, next)))
   }
 
-  rows.push((amounts_left(least_straight, @capacity), "Go straight to {next}."))
+  rows.push((amounts_left(least_straight, @capacity), order(none, next)))
   width = max(rows[0].0.size, rows[rows.size - 1].0.size)
-  for (amounts, order) in rows { lines.push("   {amounts.pad_end(width)}  {order}") }
+  for (amounts, words) in rows { lines.push("   {amounts.pad_end(width)}  {words}") }
   lines
 }
 
@@ -73,6 +74,11 @@ fn Printout.comparison(self) -> List<List<Text>> {
   }
 
   [[headings], [distances], [waits_heading] + waits]
+}
+
+fn order(refill: Str?, next: Str) -> Text {
+  point = refill else return "Go straight to {next}."
+  "REFILL at {point}, then go to {next}."
 }
 
 fn amounts_left(low: Int, high: Int) -> Text {
