@@ -1,4 +1,4 @@
-import ./round { Demand, Refill }
+import ./round { Chance, Demand, Odds, Refill, Request, Stop }
 
 const sample = """
   # Two streets, and a one-way road home.
