@@ -91,21 +91,6 @@ fn Draft.roads(self) -> Roads {
   roads
 }
 
-// A name that's only a filling point is refused too, since no drive could go by way of it.
-fn Draft.check_filling_points(self) {
-  var named = Set.of(@stops.map(stop => stop.place.key))
-  for distance in @distances {
-    named.add(distance.from.key)
-    named.add(distance.to.key)
-  }
-
-  if @filling_points.first_where(point => not named.has(point.key)) is some(point) {
-    fail Mistake {
-      message: "the filling point {point.name} isn't a stop, and no distance is given to or from it",
-    }
-  }
-}
-
 // Whether a request has its line's limit, and covers just the stops that the line does.
 spec fn is_as_asked(request: Request, line: RequestLine, stops: [StopLine]) -> Bool {
   request.limit == line.limit
@@ -140,8 +125,7 @@ spec fn Draft.describes(self, round: Round, roads: Roads) -> Bool {
     and (every at, request in round.requests { is_as_asked(request, @requests[at], @stops) })
     and round.stops.size == @stops.size
     and every at, stop in round.stops {
-      previous = if at == 0 { start } else { @stops[at - 1].place }
-      is_located(stop, @stops[at], previous, roads, @filling_points)
+      is_located(stop, @stops[at], leg_start(start, @stops, at), roads, @filling_points)
     }
 }
 
@@ -160,16 +144,21 @@ pub fn Draft.round(self) -> Round {
   last = @stops.last() else fail Mistake { message: "there's no `stop` line" }
   roads = @roads()
   requests = @requests.map(request => resolve(request, @stops))
-  @check_filling_points()
 
-  stops = List.filled_by(@stops.size, at => {
-    previous = if at == 0 { start } else { @stops[at - 1].place }
-    locate(@stops[at], previous, roads, @filling_points)
-  })
+  // The order decides which mistake is reported. A distance that the round lacks comes between
+  // the two checks of the filling points.
+  @check_points_are_mentioned()
+  var stops = List<Stop>()
+  for at, line in @stops {
+    invariant stops.size == at
+    invariant every earlier, stop in stops {
+      is_located(stop, @stops[earlier], leg_start(start, @stops, earlier), roads, @filling_points)
+    }
+
+    stops.push(locate(line, place_before(start, @stops, at), roads, @filling_points))
+  }
 
   home = roads.direct(last.place, start)
-
-  // This comes last, since a missing distance that the round needs is the clearer thing to report.
   for point in @filling_points { check_usable(point, start, @stops, roads) }
 
   Round {
@@ -181,6 +170,21 @@ pub fn Draft.round(self) -> Round {
     // No tank holds more, so that rules nothing out.
     refill_up_to: @refill_up_to else max_capacity,
   }
+}
+
+// The place that the tanker leaves for stop `at`.
+fn place_before(start: Place, stops: [StopLine], at: Size) -> read Place {
+  require at < stops.size
+  claim identical(result, leg_start(start, stops, at))
+
+  if at == 0 { start } else { stops[at - 1].place }
+}
+
+// The same for the claims. They don't call `place_before`, so that a slip there would show.
+spec fn leg_start(start: Place, stops: [StopLine], at: Int) -> Place {
+  require 0 <= at < stops.size
+
+  if at == 0 { start } else { stops[at - 1].place }
 }
 
 // Whether a stop has its line's odds, the given distance, and the best filling point for each
@@ -224,18 +228,18 @@ fn locate(stop: StopLine, previous: Place, roads: Roads, points: [Place]) -> Sto
 // back.
 spec fn is_usable(point: Place, start: Place, stops: [StopLine], roads: Roads) -> Bool {
   any at, stop in stops {
-    previous = if at == 0 { start } else { stops[at - 1].place }
-    roads.by_way_of(point, previous, stop.place) is not none
+    roads.by_way_of(point, leg_start(start, stops, at), stop.place) is not none
       or roads.by_way_of(point, stop.place, stop.place) is not none
   }
 }
 
+// Refuses a filling point that no refill can use. It has its turn after the distances that the
+// round needs, since a missing one of those is the clearer thing to report.
 fn check_usable(point: Place, start: Place, stops: [StopLine], roads: Roads) {
   claim succeeds == is_usable(point, start, stops, roads)
 
   for at, stop in stops {
-    previous = if at == 0 { start } else { stops[at - 1].place }
-    if roads.has_way_by(point, previous, stop.place)
+    if roads.has_way_by(point, place_before(start, stops, at), stop.place)
         or roads.has_way_by(point, stop.place, stop.place) {
       return
     }
@@ -243,5 +247,22 @@ fn check_usable(point: Place, start: Place, stops: [StopLine], roads: Roads) {
 
   fail Mistake {
     message: "the filling point {point.name} doesn't have both distances for any refill",
+  }
+}
+
+// Refuses a filling point that's in no `stop` or `distance` line. `check_usable` would refuse it
+// too, so this is here only for its message and its turn, which both have to stay. Such a name is
+// probably misspelled, and that's reported ahead of any distance that the round then lacks.
+fn Draft.check_points_are_mentioned(self) {
+  var named = Set.of(@stops.map(stop => stop.place.key))
+  for distance in @distances {
+    named.add(distance.from.key)
+    named.add(distance.to.key)
+  }
+
+  if @filling_points.first_where(point => not named.has(point.key)) is some(point) {
+    fail Mistake {
+      message: "the filling point {point.name} isn't a stop, and no distance is given to or from it",
+    }
   }
 }

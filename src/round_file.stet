@@ -43,6 +43,7 @@ fn single_spaced(line: Str) -> Text {
   spaced.words().list().join(" ")
 }
 
+// A second `capacity`, `start` or `refill-up-to` is refused before the rest of its line is read.
 fn read_line(edit draft: Draft, number: Int, line: Str) {
   if line.is_empty() or line.starts_with("#") { return }
 
@@ -69,7 +70,8 @@ fn read_line(edit draft: Draft, number: Int, line: Str) {
         fail Mistake { message: "`refill-up-to` is given twice" }
       }
 
-      draft.refill_up_to = parse_refill_up_to(rest)
+      draft.refill_up_to =
+        parse_tank_amount("refill-up-to", rest, too_many: "`refill-up-to` can be")
     }
     else => {
       keywords = "capacity, start, fill, stop, distance, protect, protect-all or refill-up-to"
@@ -79,19 +81,16 @@ fn read_line(edit draft: Draft, number: Int, line: Str) {
 }
 
 fn parse_capacity(text: Str) -> Capacity {
-  if text.words().count() != 1 { fail expected("capacity DRUMS") }
-  if text.parse_size_clamped() is some(drums) and drums > max_capacity {
-    fail Mistake { message: "the tank can hold at most {max_capacity} drums" }
-  }
-
-  Capacity.of(odds.parse_drums(text))
+  Capacity.of(parse_tank_amount("capacity", text, too_many: "the tank can hold"))
     else fail Mistake { message: "the tank has to hold at least 1 drum" }
 }
 
-fn parse_refill_up_to(text: Str) -> Drums {
-  if text.words().count() != 1 { fail expected("refill-up-to DRUMS") }
+// Reads the one number after a keyword. If that's more drums than the largest tank holds, the
+// message begins with `too_many`.
+fn parse_tank_amount(keyword: Str, text: Str, too_many: Str) -> Drums {
+  if text.words().count() != 1 { fail expected("{keyword} DRUMS") }
   if text.parse_size_clamped() is some(drums) and drums > max_capacity {
-    fail Mistake { message: "`refill-up-to` can be at most {max_capacity} drums" }
+    fail Mistake { message: "{too_many} at most {max_capacity} drums" }
   }
 
   odds.parse_drums(text)
