@@ -1,6 +1,6 @@
 // Chooses when to refill early, working backward from the last stop.
 import ./distance { MeasuredPlan, Outlook, expected_distance, expected_from, expected_if, scale }
-import ./protection { can_be_kept, keeps_all, must_refill }
+import ./protection { can_be_kept, keeps_all, asks_for_refill }
 import ./round { Plan, Request, Round, Stop, fits, is_too_full, keeps_up_to }
 import ./tank { Capacity, Drums }
 
@@ -39,7 +39,7 @@ pub fn advise(round: Round, requests: [Request]) -> MeasuredPlan {
     invariant every later in at..plan.size { are_best(plan[later], round, requests, later) }
 
     arrival = distance.on_arrival(round.capacity, stop, outlook)
-    plan[at] = choose(round, at, protection.forced_refills(round, requests, at), arrival)
+    plan[at] = choose(round, at, protection.asked_refills(round, requests, at), arrival)
     outlook = distance.on_setting_out(round.capacity, stop, plan[at], arrival)
   }
 
@@ -57,15 +57,15 @@ pub fn advise(round: Round, requests: [Request]) -> MeasuredPlan {
 }
 
 // Says, for each amount in the tank, whether to refill on the way to stop `at`.
-fn choose(round: Round, at: Size, forced: [Bool], arrival: Outlook) -> List<Bool> {
-  require at < round.stops.size, forced.size == arrival.by_held.size == round.capacity + 1
+fn choose(round: Round, at: Size, asked: [Bool], arrival: Outlook) -> List<Bool> {
+  require at < round.stops.size, asked.size == arrival.by_held.size == round.capacity + 1
   claim result.size == round.capacity + 1
   claim every held, refills in result {
     refilling = arrival.value_with_drive(round.stops[at].early.length, round.capacity)
     straight = arrival.value_with_drive(round.stops[at].direct, held)
     if is_too_full(round, at, held) {
       not refills
-    } else if forced[held] {
+    } else if asked[held] {
       refills
     } else if refills {
       refilling <= straight
@@ -77,7 +77,7 @@ fn choose(round: Round, at: Size, forced: [Bool], arrival: Outlook) -> List<Bool
   // On a tie, a driver who may choose refills just if there's room, and the street may want more.
   claim every held, refills in result {
     stop = round.stops[at]
-    if not forced[held]
+    if not asked[held]
         and not is_too_full(round, at, held)
         and arrival.value_with_drive(stop.early.length, round.capacity)
           == arrival.value_with_drive(stop.direct, held) {
@@ -100,7 +100,7 @@ fn choose(round: Round, at: Size, forced: [Bool], arrival: Outlook) -> List<Bool
 
     order = refilling.compare(arrival.with_drive(stop.direct, held))
     choices.push(
-      forced[held] or order < 0 or (order == 0 and refill_could_help(round.capacity, stop, held))
+      asked[held] or order < 0 or (order == 0 and refill_could_help(round.capacity, stop, held))
     )
   }
 
@@ -137,7 +137,7 @@ spec fn least_from(round: Round, requests: [Request], at: Int) -> [Int] {
     straight = expected_if(false, round, at, onward, held)
     if is_too_full(round, at, held) {
       straight
-    } else if must_refill(round, requests, at, held) {
+    } else if asks_for_refill(round, requests, at, held) {
       refilling
     } else {
       min(refilling, straight)
@@ -152,7 +152,7 @@ spec fn are_best(choices: [Bool], round: Round, requests: [Request], at: Int) ->
       (if is_too_full(round, at, held) {
         not refills
       } else {
-        refills or not must_refill(round, requests, at, held)
+        refills or not asks_for_refill(round, requests, at, held)
       })
         and expected_if(refills, round, at, least_from(round, requests, at + 1), held)
           == least_from(round, requests, at)[held]

@@ -3,14 +3,15 @@ import ./advice { advise, is_allowed, is_shortest, least_distance }
 import ./distance { MeasuredPlan, expected_distance, expected_from, is_scaled }
 import ./fraction { Fraction }
 import ./possible { is_possible, possible_amounts }
-import ./protection { can_be_kept, limits_waiting, must_refill, needs_up_to }
+import ./protection { can_be_kept, limits_waiting, asks_for_refill, needs_up_to }
 import ./round { Plan, Request, Round, refill_when_empty }
 import ./tank { Drums }
 
+// The last two are both printed as NOT GRANTED.
 pub type Verdict =
-  | granted(added: Fraction)       // metres more than with only the earlier granted requests
-  | not_granted(excess: Fraction)  // metres more than refilling only when empty
-  | ruled_out(needed: Drums)       // not granted either, since it needs this `refill-up-to`
+  | granted(added: Fraction)    // metres more than with only the earlier granted requests
+  | too_long(excess: Fraction)  // metres more than refilling only when empty
+  | ruled_out(needed: Drums)    // the least `refill-up-to` with which it could be kept
 
 pub data Decision {
   advised: MeasuredPlan,
@@ -51,8 +52,7 @@ pub spec fn Verdict.is_for(self, round: Round, at: Int) -> Bool {
     :granted(added) => is_keepable
       and tried <= usual
       and is_scaled(added, round, tried - least_distance(round, earlier))
-    :not_granted(excess) =>
-      is_keepable and tried > usual and is_scaled(excess, round, tried - usual)
+    :too_long(excess) => is_keepable and tried > usual and is_scaled(excess, round, tried - usual)
     :ruled_out(needed) => not is_keepable and needs_up_to(request, round, needed)
   }
 }
@@ -84,7 +84,7 @@ pub fn decide(round: Round) -> Decision {
     if verdict is :ruled_out(needed) {
       needed > round.refill_up_to and any at in 0..round.stops.size {
         is_possible(round.capacity, round.stops, at, needed)
-          and must_refill(round, [round.requests[position]], at, needed)
+          and asks_for_refill(round, [round.requests[position]], at, needed)
       }
     }
   }
@@ -110,14 +110,14 @@ pub fn decide(round: Round) -> Decision {
       if verdict is :granted(_) { granted.has(round.requests[earlier]) }
     }
 
-    if protection.higher_up_to(round, request, amounts) is some(needed) {
+    if protection.needed_refill_up_to(round, request, amounts) is some(needed) {
       verdicts.push(:ruled_out(needed))
       continue
     }
 
     tried = advise(round, copy granted + [request])
     if tried.distance.exceeds(usual.distance) {
-      verdicts.push(:not_granted(tried.distance.minus(usual.distance)))
+      verdicts.push(:too_long(tried.distance.minus(usual.distance)))
     } else {
       // The new plan keeps the earlier requests too, so it can't be shorter than their best.
       prove is_allowed(tried.plan, round, granted)

@@ -18,7 +18,7 @@ test "a request that isn't granted leaves no mark, and later ones are still trie
   // average 1, where a refill costs 3.
   round = round_with(2, [stop_with([(1, 1)], 0, 0, 0), stop_with([(1, 3), (2, 1)], 0, 3, 4)], 0)
   decision = decide(Round { ..round, requests: [request_for([1], 0, 1), request_for([1], 1, 4)] })
-  expect decision.verdicts == [:not_granted(ratio(8, 4)), :granted(ratio(0, 4))]
+  expect decision.verdicts == [:too_long(ratio(8, 4)), :granted(ratio(0, 4))]
   expect decision.advised == decision.unprotected
 }
 

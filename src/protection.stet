@@ -16,8 +16,8 @@ spec fn allows_straight(limit: Chance, capacity: Capacity, odds: Odds, held: Int
     or uncovered(odds.demands, held) <= uncovered(odds.demands, capacity)
 }
 
-// Whether one of the requests rules out going straight to stop `at` with `held` drums.
-pub spec fn must_refill(round: Round, requests: [Request], at: Int, held: Int) -> Bool {
+// Whether one of the requests asks for a refill on the way to stop `at` with `held` drums.
+pub spec fn asks_for_refill(round: Round, requests: [Request], at: Int, held: Int) -> Bool {
   require 0 <= at < round.stops.size
 
   any request in requests {
@@ -30,7 +30,7 @@ pub spec fn must_refill(round: Round, requests: [Request], at: Int, held: Int) -
 spec fn is_binding(round: Round, requests: [Request], at: Int, held: Int) -> Bool {
   require 0 <= at < round.stops.size
 
-  must_refill(round, requests, at, held)
+  asks_for_refill(round, requests, at, held)
     and (is_possible(round.capacity, round.stops, at, held) or not is_too_full(round, at, held))
 }
 
@@ -59,8 +59,9 @@ pub spec fn needs_up_to(request: Request, round: Round, drums: Drums) -> Bool {
     and not can_be_kept(Round { ..round, refill_up_to: drums - 1 }, [request])
 }
 
-// Returns the `refill-up-to` that a request needs, if the round's is too low for it.
-pub fn higher_up_to(round: Round, request: Request, possible: [List<Bool>]) -> Drums? {
+// Returns the least `refill-up-to` with which a request can be kept, which is the most drums at
+// which it's binding. Returns none if the round's own is high enough.
+pub fn needed_refill_up_to(round: Round, request: Request, possible: [List<Bool>]) -> Drums? {
   proved require are_possible(possible, round)
   claim (result is none) == can_be_kept(round, [request])
   claim if result is some(drums) { needs_up_to(request, round, drums) }
@@ -68,67 +69,67 @@ pub fn higher_up_to(round: Round, request: Request, possible: [List<Bool>]) -> D
   // The first stop is reached with a full tank, which no request rules out.
   var needed = round.refill_up_to
   for at in 1..round.stops.size {
-    invariant needed == round.refill_up_to or is_forced_with(round, request, needed)
-    invariant every earlier in 1..at {
-      none_forced(round, request, earlier, needed, round.capacity)
-    }
+    invariant needed == round.refill_up_to or is_asked_with(round, request, needed)
+    invariant every earlier in 1..at { none_asked(round, request, earlier, needed, round.capacity) }
 
     if not request.stops.has(at) { continue }
     spec before = needed
     for held in needed + 1..round.capacity + 1 {
       invariant needed >= before
-      invariant needed == round.refill_up_to or is_forced_with(round, request, needed)
-      invariant none_forced(round, request, at, needed, held - 1)
+      invariant needed == round.refill_up_to or is_asked_with(round, request, needed)
+      invariant none_asked(round, request, at, needed, held - 1)
 
       if not possible[at][held] { continue }
-      if forces_refill(request.limit, round.capacity, round.stops[at].odds, held) { needed = held }
+      if is_too_risky(request.limit, round.capacity, round.stops[at].odds, held) { needed = held }
     }
   }
 
   if needed > round.refill_up_to { needed } else { none }
 }
 
-// Whether a request forces a refill with `held` drums, on the way to some stop after the first
-// where that amount is possible.
-spec fn is_forced_with(round: Round, request: Request, held: Int) -> Bool {
+// Whether a request asks for a refill with `held` drums, on the way to some stop after the
+// first where that amount is possible.
+spec fn is_asked_with(round: Round, request: Request, held: Int) -> Bool {
   0 <= held <= round.capacity and any at in 1..round.stops.size {
-    is_possible(round.capacity, round.stops, at, held) and must_refill(round, [request], at, held)
+    is_possible(round.capacity, round.stops, at, held)
+      and asks_for_refill(round, [request], at, held)
   }
 }
 
-// Whether it forces none on the way to stop `at`, with more than `low` drums and at most `high`.
-spec fn none_forced(round: Round, request: Request, at: Int, low: Int, high: Int) -> Bool {
+// Whether it asks for none on the way to stop `at`, at any possible amount that's more than `low`
+// drums and at most `high`.
+spec fn none_asked(round: Round, request: Request, at: Int, low: Int, high: Int) -> Bool {
   0 <= at < round.stops.size and every held in low + 1..=high {
     if is_possible(round.capacity, round.stops, at, held) {
-      not must_refill(round, [request], at, held)
+      not asks_for_refill(round, [request], at, held)
     }
   }
 }
 
-// Says, for each amount in the tank, whether the driver must refill on the way to stop `at`.
-pub fn forced_refills(round: Round, requests: [Request], at: Size) -> List<Bool> {
+// Says, for each amount in the tank, whether a request asks for a refill on the way to stop `at`.
+pub fn asked_refills(round: Round, requests: [Request], at: Size) -> List<Bool> {
   require at < round.stops.size
   claim result.size == round.capacity + 1
-  claim every held, is_forced in result { is_forced == must_refill(round, requests, at, held) }
+  claim every held, is_asked in result { is_asked == asks_for_refill(round, requests, at, held) }
 
   odds = round.stops[at].odds
-  var forced = List.filled(round.capacity + 1, false)
+  var asked = List.filled(round.capacity + 1, false)
   for done, request in requests {
-    // An amount is marked just if one of the requests so far forces a refill with it.
-    invariant every held, is_forced in forced {
-      is_forced == must_refill(round, requests[..done], at, held)
+    // An amount is marked just if one of the requests so far asks for a refill with it.
+    invariant every held, is_asked in asked {
+      is_asked == asks_for_refill(round, requests[..done], at, held)
     }
 
     if not request.stops.has(at) { continue }
-    forced = List.filled_by(round.capacity + 1, held => {
-      forced[held] or forces_refill(request.limit, round.capacity, odds, held)
+    asked = List.filled_by(round.capacity + 1, held => {
+      asked[held] or is_too_risky(request.limit, round.capacity, odds, held)
     })
   }
 
-  forced
+  asked
 }
 
-fn forces_refill(limit: Chance, capacity: Capacity, odds: Odds, held: Drums) -> Bool {
+fn is_too_risky(limit: Chance, capacity: Capacity, odds: Odds, held: Drums) -> Bool {
   claim result == not allows_straight(limit, capacity, odds, held)
 
   is_over_limit(limit, odds, held) and risk_weight(odds, held) > risk_weight(odds, capacity)

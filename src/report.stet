@@ -117,7 +117,7 @@ fn protection_section(round: Round, verdicts: [Verdict], style: Style) -> Text {
           }
         }
       }
-      :not_granted(excess) => {
+      :too_long(excess) => {
         figure = figures.difference(excess, style)
         section.add("{street}: NOT GRANTED, {figure} longer than refilling only when empty.\n")
       }
