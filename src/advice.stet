@@ -1,13 +1,9 @@
 // Chooses when to refill early, working backward from the last stop.
 import ./distance { MeasuredPlan, Outlook, expected_distance, expected_from, expected_if, scale }
-import ./protection { can_be_kept, keeps_all, asks_for_refill }
-import ./round { Plan, Request, Round, Stop, fits, is_too_full, keeps_up_to }
+import ./protection
+import ./round { Plan, Request, Round, Stop, fits }
+import ./rules { asks_for_refill, can_be_kept, is_allowed, is_too_full }
 import ./tank { Capacity, Drums }
-
-// Whether a plan does all that the dispatcher asks.
-pub spec fn is_allowed(plan: [List<Bool>], round: Round, requests: [Request]) -> Bool {
-  keeps_all(plan, round, requests) and keeps_up_to(plan, round)
-}
 
 // Whether a plan is allowed, and no other that's allowed is shorter.
 pub spec fn is_shortest(plan: Plan, round: Round, requests: [Request]) -> Bool {

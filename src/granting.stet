@@ -1,10 +1,11 @@
 // Decides which requests to grant. Protection is paid for out of what the card saves.
-import ./advice { advise, is_allowed, is_shortest, least_distance }
+import ./advice { advise, is_shortest, least_distance }
 import ./distance { MeasuredPlan, expected_distance, expected_from, is_scaled }
 import ./fraction { Fraction }
 import ./possible { is_possible, possible_amounts }
-import ./protection { can_be_kept, limits_waiting, asks_for_refill, needs_up_to }
+import ./protection { limits_waiting }
 import ./round { Plan, Request, Round, refill_when_empty }
+import ./rules { asks_for_refill, can_be_kept, is_allowed, needs_up_to }
 import ./tank { Drums }
 
 // The last two are both printed as NOT GRANTED.

@@ -1,63 +1,12 @@
-// What a request for protection asks of a plan.
+// Works out what the requests for protection need, by the rules in src/rules.stet.
 import ./fraction { Fraction }
 import ./possible { are_possible, is_possible }
-import ./round { Chance, Odds, Plan, Request, Round, fits, is_too_full }
+import ./round { Chance, Odds, Plan, Request, Round, fits }
+import ./rules {
+  allows_straight, asks_for_refill, can_be_kept, keeps_all, needs_up_to, risk_is_within,
+}
 import ./tank { Capacity, Drums }
 import ./waiting { is_chance_of_waiting, uncovered }
-
-// The *risk* of an amount is the chance that the stop wants more than that.
-pub spec fn risk_is_within(limit: Chance, odds: Odds, held: Int) -> Bool {
-  uncovered(odds.demands, held) * limit.out_of <= limit.times * odds.total
-}
-
-// Whether a limit lets the driver go straight to a stop with `held` drums.
-spec fn allows_straight(limit: Chance, capacity: Capacity, odds: Odds, held: Int) -> Bool {
-  risk_is_within(limit, odds, held)
-    or uncovered(odds.demands, held) <= uncovered(odds.demands, capacity)
-}
-
-// Whether one of the requests asks for a refill on the way to stop `at` with `held` drums.
-pub spec fn asks_for_refill(round: Round, requests: [Request], at: Int, held: Int) -> Bool {
-  require 0 <= at < round.stops.size
-
-  any request in requests {
-    request.stops.has(at)
-      and not allows_straight(request.limit, round.capacity, round.stops[at].odds, held)
-  }
-}
-
-// The same, unless the amount is above `refill-up-to` and can never be left.
-spec fn is_binding(round: Round, requests: [Request], at: Int, held: Int) -> Bool {
-  require 0 <= at < round.stops.size
-
-  asks_for_refill(round, requests, at, held)
-    and (is_possible(round.capacity, round.stops, at, held) or not is_too_full(round, at, held))
-}
-
-// A plan keeps the requests if it refills wherever they're binding.
-pub spec fn keeps_all(plan: [List<Bool>], round: Round, requests: [Request]) -> Bool {
-  fits(plan, round) and every at in 0..round.stops.size {
-    every held in 0..=round.capacity {
-      if is_binding(round, requests, at, held) { plan[at][held] }
-    }
-  }
-}
-
-// Whether the requests never call for a refill that `refill-up-to` rules out.
-pub spec fn can_be_kept(round: Round, requests: [Request]) -> Bool {
-  every at in 0..round.stops.size {
-    every held in 0..=round.capacity {
-      not (is_binding(round, requests, at, held) and is_too_full(round, at, held))
-    }
-  }
-}
-
-// Whether `drums` is the least `refill-up-to` with which a request can be kept.
-pub spec fn needs_up_to(request: Request, round: Round, drums: Drums) -> Bool {
-  drums > 0
-    and can_be_kept(Round { ..round, refill_up_to: drums }, [request])
-    and not can_be_kept(Round { ..round, refill_up_to: drums - 1 }, [request])
-}
 
 // Returns the least `refill-up-to` with which a request can be kept, which is the most drums at
 // which it's binding. Returns none if the round's own is high enough.

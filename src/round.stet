@@ -47,21 +47,6 @@ pub spec fn fits(plan: [List<Bool>], round: Round) -> Bool {
   plan.size == round.stops.size and every choices in plan { choices.size == round.capacity + 1 }
 }
 
-// Whether `refill-up-to` rules out refilling on the way to stop `at` with `held` drums. The tanker
-// sets out full, so the card has no line for any other amount before the first stop.
-pub spec fn is_too_full(round: Round, at: Int, held: Int) -> Bool {
-  held > round.refill_up_to and (at > 0 or held == round.capacity)
-}
-
-// Whether a plan refills only where `refill-up-to` lets it.
-pub spec fn keeps_up_to(plan: [List<Bool>], round: Round) -> Bool {
-  fits(plan, round) and every at in 0..round.stops.size {
-    every held in 0..=round.capacity {
-      if is_too_full(round, at, held) { not plan[at][held] }
-    }
-  }
-}
-
 // The plan that the advice is compared with.
 pub fn refill_when_empty(round: Round) -> Plan {
   claim fits(result, round)
