@@ -2,7 +2,7 @@
 import ./distance { MeasuredPlan, Outlook, expected_distance, expected_from, expected_if, scale }
 import ./protection
 import ./round { Plan, Request, Round, Stop, fits }
-import ./rules { asks_for_refill, can_be_kept, is_allowed, is_too_full }
+import ./rules { Leeway, can_be_kept, is_allowed, leeway }
 import ./tank { Capacity, Drums }
 
 // Whether a plan is allowed, and no other that's allowed is shorter.
@@ -35,7 +35,7 @@ pub fn advise(round: Round, requests: [Request]) -> MeasuredPlan {
     invariant every later in at..plan.size { are_best(plan[later], round, requests, later) }
 
     arrival = distance.on_arrival(round.capacity, stop, outlook)
-    plan[at] = choose(round, at, protection.asked_refills(round, requests, at), arrival)
+    plan[at] = choose(round.capacity, stop, protection.leeways(round, requests, at), arrival)
     outlook = distance.on_setting_out(round.capacity, stop, plan[at], arrival)
   }
 
@@ -52,62 +52,47 @@ pub fn advise(round: Round, requests: [Request]) -> MeasuredPlan {
   MeasuredPlan { plan, distance: outlook.metres(round.capacity) }
 }
 
-// Says, for each amount in the tank, whether to refill on the way to stop `at`.
-fn choose(round: Round, at: Size, asked: [Bool], arrival: Outlook) -> List<Bool> {
-  require at < round.stops.size, asked.size == arrival.by_held.size == round.capacity + 1
-  claim result.size == round.capacity + 1
+// Says, for each amount in the tank, whether to refill on the way to a stop.
+fn choose(capacity: Capacity, stop: Stop, leeways: [Leeway], arrival: Outlook) -> List<Bool> {
+  require leeways.size == arrival.by_held.size == capacity + 1
+  claim result.size == capacity + 1
   claim every held, refills in result {
-    refilling = arrival.value_with_drive(round.stops[at].early.length, round.capacity)
-    straight = arrival.value_with_drive(round.stops[at].direct, held)
-    if is_too_full(round, at, held) {
-      not refills
-    } else if asked[held] {
-      refills
-    } else if refills {
-      refilling <= straight
-    } else {
-      straight <= refilling
+    refilling = arrival.value_with_drive(stop.early.length, capacity)
+    straight = arrival.value_with_drive(stop.direct, held)
+    match leeways[held] {
+      :only_straight => not refills
+      :only_refill => refills
+      :either => if refills { refilling <= straight } else { straight <= refilling }
     }
   }
 
   // On a tie, a driver who may choose refills just if there's room, and the street may want more.
   claim every held, refills in result {
-    stop = round.stops[at]
-    if not asked[held]
-        and not is_too_full(round, at, held)
-        and arrival.value_with_drive(stop.early.length, round.capacity)
+    if leeways[held] == :either
+        and arrival.value_with_drive(stop.early.length, capacity)
           == arrival.value_with_drive(stop.direct, held) {
       refills
-        == (held < round.capacity
+        == (held < capacity
           and any demand in stop.odds.demands { demand.weight > 0 and demand.drums > held })
     }
   }
 
-  stop = round.stops[at]
-  refilling = arrival.with_drive(stop.early.length, round.capacity)
+  refilling = arrival.with_drive(stop.early.length, capacity)
   var choices = List<Bool>()
-  for held in 0..round.capacity + 1 {
+  for held in 0..capacity + 1 {
     invariant choices.size == held
 
-    if rules_out_refill(round, at, held) {
-      choices.push(false)
-      continue
-    }
-
-    order = refilling.compare(arrival.with_drive(stop.direct, held))
-    choices.push(
-      asked[held] or order < 0 or (order == 0 and refill_could_help(round.capacity, stop, held))
-    )
+    choices.push(match leeways[held] {
+      :only_straight => false
+      :only_refill => true
+      :either => {
+        order = refilling.compare(arrival.with_drive(stop.direct, held))
+        order < 0 or (order == 0 and refill_could_help(capacity, stop, held))
+      }
+    })
   }
 
   choices
-}
-
-fn rules_out_refill(round: Round, at: Size, held: Drums) -> Bool {
-  claim result == is_too_full(round, at, held)
-
-  is_on_card = at > 0 or held == round.capacity
-  is_on_card and held > round.refill_up_to
 }
 
 // This settles a tie in distance: the driver stops for water only if the next street may need it.
@@ -131,12 +116,10 @@ spec fn least_from(round: Round, requests: [Request], at: Int) -> [Int] {
   amounts.map(held => {
     refilling = expected_if(true, round, at, onward, held)
     straight = expected_if(false, round, at, onward, held)
-    if is_too_full(round, at, held) {
-      straight
-    } else if asks_for_refill(round, requests, at, held) {
-      refilling
-    } else {
-      min(refilling, straight)
+    match leeway(round, requests, at, held) {
+      :only_straight => straight
+      :only_refill => refilling
+      :either => min(refilling, straight)
     }
   })
 }
@@ -145,11 +128,7 @@ spec fn are_best(choices: [Bool], round: Round, requests: [Request], at: Int) ->
   0 <= at < round.stops.size
     and choices.size == round.capacity + 1
     and every held, refills in choices {
-      (if is_too_full(round, at, held) {
-        not refills
-      } else {
-        refills or not asks_for_refill(round, requests, at, held)
-      })
+      leeway(round, requests, at, held) != (if refills { :only_straight } else { :only_refill })
         and expected_if(refills, round, at, least_from(round, requests, at + 1), held)
           == least_from(round, requests, at)[held]
     }

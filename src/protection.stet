@@ -1,12 +1,56 @@
-// Works out what the requests for protection need, by the rules in src/rules.stet.
+// Applies the rules in src/rules.stet to a round: what they leave the planner to choose, and what
+// `refill-up-to` a request needs.
 import ./fraction { Fraction }
 import ./possible { are_possible, is_possible }
 import ./round { Chance, Odds, Plan, Request, Round, fits }
 import ./rules {
-  allows_straight, asks_for_refill, can_be_kept, keeps_all, needs_up_to, risk_is_within,
+  Leeway, allows_straight, asks_for_refill, can_be_kept, keeps_all, leeway, needs_up_to,
+  risk_is_within,
 }
 import ./tank { Capacity, Drums }
 import ./waiting { is_chance_of_waiting, uncovered }
+
+// Says, for each amount in the tank, what the card may say on the way to stop `at`.
+pub fn leeways(round: Round, requests: [Request], at: Size) -> List<Leeway> {
+  require at < round.stops.size
+  claim result.size == round.capacity + 1
+  claim every held, each in result { each == leeway(round, requests, at, held) }
+
+  asked = asked_refills(round, requests, at)
+  List.filled_by(round.capacity + 1, held => {
+    is_on_card = at > 0 or held == round.capacity
+    if is_on_card and held > round.refill_up_to {
+      Leeway.only_straight
+    } else if asked[held] {
+      :only_refill
+    } else {
+      :either
+    }
+  })
+}
+
+// Says, for each amount in the tank, whether a request asks for a refill on the way to stop `at`.
+fn asked_refills(round: Round, requests: [Request], at: Size) -> List<Bool> {
+  require at < round.stops.size
+  claim result.size == round.capacity + 1
+  claim every held, is_asked in result { is_asked == asks_for_refill(round, requests, at, held) }
+
+  odds = round.stops[at].odds
+  var asked = List.filled(round.capacity + 1, false)
+  for done, request in requests {
+    // An amount is marked just if one of the requests so far asks for a refill with it.
+    invariant every held, is_asked in asked {
+      is_asked == asks_for_refill(round, requests[..done], at, held)
+    }
+
+    if not request.stops.has(at) { continue }
+    asked = List.filled_by(round.capacity + 1, held => {
+      asked[held] or is_too_risky(request.limit, round.capacity, odds, held)
+    })
+  }
+
+  asked
+}
 
 // Returns the least `refill-up-to` with which a request can be kept, which is the most drums at
 // which it's binding. Returns none if the round's own is high enough.
@@ -53,29 +97,6 @@ spec fn none_asked(round: Round, request: Request, at: Int, low: Int, high: Int)
       not asks_for_refill(round, [request], at, held)
     }
   }
-}
-
-// Says, for each amount in the tank, whether a request asks for a refill on the way to stop `at`.
-pub fn asked_refills(round: Round, requests: [Request], at: Size) -> List<Bool> {
-  require at < round.stops.size
-  claim result.size == round.capacity + 1
-  claim every held, is_asked in result { is_asked == asks_for_refill(round, requests, at, held) }
-
-  odds = round.stops[at].odds
-  var asked = List.filled(round.capacity + 1, false)
-  for done, request in requests {
-    // An amount is marked just if one of the requests so far asks for a refill with it.
-    invariant every held, is_asked in asked {
-      is_asked == asks_for_refill(round, requests[..done], at, held)
-    }
-
-    if not request.stops.has(at) { continue }
-    asked = List.filled_by(round.capacity + 1, held => {
-      asked[held] or is_too_risky(request.limit, round.capacity, odds, held)
-    })
-  }
-
-  asked
 }
 
 fn is_too_risky(limit: Chance, capacity: Capacity, odds: Odds, held: Drums) -> Bool {

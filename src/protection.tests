@@ -48,6 +48,14 @@ test "a refill is asked for just where the model rules out going straight" (
   }
 }
 
+test "`refill-up-to` wins over a request, at each amount that's on the card" {
+  stop = stop_with([(3, 1)], 1, 1, 1)
+  round = Round { ..round_with(3, [stop, stop], 1), refill_up_to: 1 }
+  expect leeways(round, [request_for([1], 0, 1)], 1)
+    == [:only_refill, :only_refill, :only_straight, :only_straight]
+  expect leeways(round, [], 0) == [:either, :either, :either, :only_straight]
+}
+
 // What a request for no waiting at some stops needs, with a tank of 9. They want anything up to
 // 8, 3, 6 and 4.
 fn needed_for(stops: [Int], refill_up_to: Drums) -> Drums? {

@@ -33,7 +33,7 @@ pub spec fn asks_for_refill(round: Round, requests: [Request], at: Int, held: In
 
 // Whether `refill-up-to` forbids a refill on the way to stop `at` with `held` drums. The tanker
 // sets out full, so the card has no line for any other amount before the first stop.
-pub spec fn is_too_full(round: Round, at: Int, held: Int) -> Bool {
+spec fn is_too_full(round: Round, at: Int, held: Int) -> Bool {
   held > round.refill_up_to and (at > 0 or held == round.capacity)
 }
 
@@ -42,6 +42,21 @@ pub spec fn is_too_full(round: Round, at: Int, held: Int) -> Bool {
 // `refill-up-to` always does. What becomes of a request that asks for a forbidden refill depends
 // on the amount. If the tanker can never have that much left, going straight harms nobody, so the
 // request gives way there. If the amount is possible, the request can't be kept, and isn't granted.
+
+// What the card may say, for one stop and one amount.
+pub type Leeway = only_straight | only_refill | either
+
+pub spec fn leeway(round: Round, requests: [Request], at: Int, held: Int) -> Leeway {
+  require 0 <= at < round.stops.size
+
+  if is_too_full(round, at, held) {
+    :only_straight
+  } else if asks_for_refill(round, requests, at, held) {
+    :only_refill
+  } else {
+    :either
+  }
+}
 
 // Whether a plan has to refill here to keep the requests. That's wherever they ask for a refill,
 // except at an amount that's both too full and impossible.
