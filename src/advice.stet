@@ -5,6 +5,8 @@ import ./round { Plan, Request, Round, Stop, fits }
 import ./rules { Leeway, can_be_kept, is_allowed, leeway }
 import ./tank { Capacity, Drums }
 
+part proofs/advice, proofs/farther_points
+
 // Whether a plan is allowed, and no other that's allowed is shorter.
 pub spec fn is_shortest(plan: Plan, round: Round, requests: [Request]) -> Bool {
   is_allowed(plan, round, requests) and every other: Plan {
@@ -122,121 +124,4 @@ spec fn least_from(round: Round, requests: [Request], at: Int) -> [Int] {
       :either => min(refilling, straight)
     }
   })
-}
-
-spec fn are_best(choices: [Bool], round: Round, requests: [Request], at: Int) -> Bool {
-  0 <= at < round.stops.size
-    and choices.size == round.capacity + 1
-    and every held, refills in choices {
-      leeway(round, requests, at, held) != (if refills { :only_straight } else { :only_refill })
-        and expected_if(refills, round, at, least_from(round, requests, at + 1), held)
-          == least_from(round, requests, at)[held]
-    }
-}
-
-proof fn best_choices_reach_least(round: Round, requests: [Request], plan: [List<Bool>], at: Int) {
-  require fits(plan, round), 0 <= at <= round.stops.size
-  require every each in 0..plan.size { are_best(plan[each], round, requests, each) }
-  decreases round.stops.size - at
-  claim expected_from(round, plan, at) == least_from(round, requests, at)
-
-  if at < round.stops.size { best_choices_reach_least(round, requests, plan, at + 1) }
-}
-
-proof fn no_plan_beats_least(round: Round, requests: [Request], plan: [List<Bool>], at: Int) {
-  require is_allowed(plan, round, requests), 0 <= at <= round.stops.size
-  decreases round.stops.size - at
-  claim none_longer(least_from(round, requests, at), expected_from(round, plan, at))
-
-  if at < round.stops.size {
-    no_plan_beats_least(round, requests, plan, at + 1)
-    least = least_from(round, requests, at + 1)
-    planned = expected_from(round, plan, at + 1)
-    prove every held in 0..=round.capacity {
-      expected_if(plan[at][held], round, at, least, held)
-        <= expected_if(plan[at][held], round, at, planned, held)
-    } by {
-      shorter_onward_is_shorter(plan[at][held], round, at, least, planned, held)
-    }
-  }
-}
-
-proof fn shorter_onward_is_shorter(
-  refills: Bool,
-  round: Round,
-  at: Int,
-  shorter: [Int],
-  longer: [Int],
-  held: Int,
-) {
-  require 0 <= at < round.stops.size, none_longer(shorter, longer)
-  claim expected_if(refills, round, at, shorter, held)
-    <= expected_if(refills, round, at, longer, held)
-}
-
-// Whether `other` is the same round, but perhaps with filling points that are farther away.
-pub spec fn has_no_nearer_points(other: Round, round: Round) -> Bool {
-  other.capacity == round.capacity
-    and other.home == round.home
-    and other.stops.size == round.stops.size
-    and every at, stop in round.stops {
-      same = other.stops[at]
-      same.odds == stop.odds
-        and same.direct == stop.direct
-        and same.early.length >= stop.early.length
-        and same.emergency.length >= stop.emergency.length
-    }
-}
-
-// Each drive's filling point is picked for that drive alone. This says that a farther one never
-// pays, whatever the plan.
-pub proof fn farther_points_never_pay(round: Round, requests: [Request], other: Round, plan: Plan) {
-  require has_no_nearer_points(other, round), is_allowed(plan, round, requests)
-  claim expected_distance(round, advise(round, requests).plan)
-    .is_at_most(expected_distance(other, plan))
-
-  nearer_points_are_shorter(round, other, plan, 0)
-}
-
-proof fn nearer_points_are_shorter(round: Round, other: Round, plan: [List<Bool>], at: Int) {
-  require has_no_nearer_points(other, round), fits(plan, round), 0 <= at <= round.stops.size
-  decreases round.stops.size - at
-  claim scale(round, at) == scale(other, at)
-  claim none_longer(expected_from(round, plan, at), expected_from(other, plan, at))
-
-  if at < round.stops.size {
-    nearer_points_are_shorter(round, other, plan, at + 1)
-    near = expected_from(round, plan, at + 1)
-    far = expected_from(other, plan, at + 1)
-    prove every held in 0..=round.capacity {
-      expected_if(plan[at][held], round, at, near, held)
-        <= expected_if(plan[at][held], other, at, far, held)
-    } by {
-      shorter_onward_is_shorter(plan[at][held], round, at, near, far, held)
-      nearer_point_is_shorter(plan[at][held], round, other, at, far, held)
-    }
-  }
-}
-
-proof fn nearer_point_is_shorter(
-  refills: Bool,
-  round: Round,
-  other: Round,
-  at: Int,
-  onward: [Int],
-  held: Int,
-) {
-  require has_no_nearer_points(other, round), 0 <= at < round.stops.size
-  require scale(round, at + 1) == scale(other, at + 1)
-  claim expected_if(refills, round, at, onward, held)
-    <= expected_if(refills, other, at, onward, held)
-
-  brought = if refills { round.capacity } else { held }
-  near = scale(round, at + 1) * round.stops[at].emergency.length
-  far = scale(round, at + 1) * other.stops[at].emergency.length
-  sum_le(
-    round.stops[at].odds.demands,
-    demand => distance.share(round.capacity, near, onward, brought, demand),
-    demand => distance.share(round.capacity, far, onward, brought, demand),
-  )
 }

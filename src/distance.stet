@@ -7,6 +7,8 @@ import ./fraction { Fraction }
 import ./round { Demand, Metres, Plan, Round, Stop, fits }
 import ./tank { Capacity, Drums }
 
+part proofs/distance
+
 pub spec fn scale(round: Round, at: Int) -> Int {
   decreases round.stops.size - at
   claim result > 0
@@ -197,18 +199,4 @@ pub spec fn is_scaled(metres: Fraction, round: Round, scaled: Int) -> Bool {
   metres.is_valid()
     and metres.numerator.value() == scaled
     and metres.denominator.value() == scale(round, 0)
-}
-
-pub proof fn never_negative(round: Round, plan: [List<Bool>], at: Int) {
-  require fits(plan, round), 0 <= at <= round.stops.size
-  decreases round.stops.size - at
-  claim every distance in expected_from(round, plan, at) { distance >= 0 }
-
-  if at < round.stops.size {
-    never_negative(round, plan, at + 1)
-    onward = expected_from(round, plan, at + 1)
-    prove every held in 0..=round.capacity {
-      expected_if(plan[at][held], round, at, onward, held) >= 0
-    }
-  }
 }

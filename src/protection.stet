@@ -10,6 +10,8 @@ import ./rules {
 import ./tank { Capacity, Drums }
 import ./waiting { is_chance_of_waiting, uncovered }
 
+part proofs/protection
+
 // Says, for each amount in the tank, what the card may say on the way to stop `at`.
 pub fn leeways(round: Round, requests: [Request], at: Size) -> List<Leeway> {
   require at < round.stops.size
@@ -52,8 +54,8 @@ fn asked_refills(round: Round, requests: [Request], at: Size) -> List<Bool> {
   asked
 }
 
-// Returns the least `refill-up-to` with which a request can be kept, which is the most drums at
-// which it's binding. Returns none if the round's own is high enough.
+// Returns the least `refill-up-to` with which a request can be kept, which is the largest possible
+// amount at which it asks for a refill. Returns none if the round's own is high enough.
 pub fn needed_refill_up_to(round: Round, request: Request, possible: [List<Bool>]) -> Drums? {
   proved require are_possible(possible, round)
   claim (result is none) == can_be_kept(round, [request])
@@ -135,40 +137,4 @@ spec fn is_low_enough(chance: Fraction, limit: Chance, capacity: Capacity, odds:
   days = chance.denominator.value()
   waits * limit.out_of <= limit.times * days
     or waits * odds.total <= uncovered(odds.demands, capacity) * days
-}
-
-pub proof fn keeping_limits_waiting(
-  plan: Plan,
-  round: Round,
-  requests: [Request],
-  request: Request,
-) {
-  require keeps_all(plan, round, requests), requests.has(request)
-  claim limits_waiting(plan, round, request)
-
-  prove every at in 0..round.stops.size, chance: Fraction {
-    if request.stops.has(at) and is_chance_of_waiting(chance, round, plan, at) {
-      is_low_enough(chance, request.limit, round.capacity, round.stops[at].odds)
-    }
-  } by {
-    if request.stops.has(at) and is_chance_of_waiting(chance, round, plan, at) {
-      one_stop_is_limited(plan, round, request.limit, at, chance)
-    }
-  }
-}
-
-proof fn one_stop_is_limited(plan: Plan, round: Round, limit: Chance, at: Int, chance: Fraction) {
-  require fits(plan, round), 0 <= at < round.stops.size
-  require is_chance_of_waiting(chance, round, plan, at)
-  require every held, refills in plan[at] {
-    if is_possible(round.capacity, round.stops, at, held) {
-      refills or allows_straight(limit, round.capacity, round.stops[at].odds, held)
-    }
-  }
-
-  claim is_low_enough(chance, limit, round.capacity, round.stops[at].odds)
-
-  odds = round.stops[at].odds
-  most = max(limit.times * odds.total / limit.out_of, uncovered(odds.demands, round.capacity))
-  waiting.chance_is_within_worst_risk(chance, round, plan, at, most)
 }

@@ -143,31 +143,6 @@ pub fn chances(round: Round, plan: Plan) -> List<Fraction> {
   waits
 }
 
-// A street's chance of waiting is no more than the greatest risk that the plan may arrive with.
-// That risk is `most` out of the stop's total weight.
-pub proof fn chance_is_within_worst_risk(
-  chance: Fraction,
-  round: Round,
-  plan: Plan,
-  street: Int,
-  most: Int,
-) {
-  require fits(plan, round), 0 <= street < round.stops.size
-  require is_chance_of_waiting(chance, round, plan, street)
-  require every held, refills in plan[street] {
-    brought = if refills { round.capacity } else { held }
-    if is_possible(round.capacity, round.stops, street, held) {
-      uncovered(round.stops[street].odds.demands, brought) <= most
-    }
-  }
-
-  claim chance.numerator.value() * round.stops[street].odds.total
-    <= most * chance.denominator.value()
-
-  waits_within_worst_risk(round, plan, street, 0, most)
-  all_days_with_one_more(round, street, 0)
-}
-
 // The weight of the days that leave a stop with each amount, and of those on which it waited.
 data Visit { after: List<Integer>, waiting: Integer }
 
