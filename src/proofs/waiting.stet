@@ -1,4 +1,5 @@
-// Why going forward gives the chances that the definition gets by going backward.
+// Why going forward gives the chances that the definition gets by going backward, what bounds those
+// chances, and why no day is overlooked.
 part of waiting
 
 // Any number for each amount in the tank. It's a spec type so that the numbers have no limit.
@@ -76,23 +77,47 @@ proof fn all_days_with_one_more(round: Round, street: Int, at: Int) {
   if at < street { all_days_with_one_more(round, street, at + 1) }
 }
 
-// The days on which a street waits are some of all the days.
-proof fn waits_on_some_days(round: Round, plan: [List<Bool>], street: Int, at: Int) {
+// Whether the weight is from 0 to `most` at each amount that's possible on setting out for stop
+// `at`. No day sets out with any other.
+spec fn are_bounded(weights: [Int], most: Int, round: Round, at: Int) -> Bool {
+  every held, weight in weights {
+    if is_possible(round.capacity, round.stops, at, held) { 0 <= weight <= most }
+  }
+}
+
+// A bound on the street's own weights carries back to each stop before it.
+proof fn waits_are_bounded(round: Round, plan: [List<Bool>], street: Int, at: Int, most: Int) {
   require fits(plan, round), 0 <= at <= street < round.stops.size
+  require are_bounded(waits_from(round, plan, street, street), most, round, street)
   decreases street - at
-  claim are_up_to(waits_from(round, plan, street, at), all_days(round, street, at))
+
+  spec bound = most * all_days(round, street - 1, at)
+  claim are_bounded(waits_from(round, plan, street, at), bound, round, at)
 
   demands = round.stops[at].odds.demands
   if at < street {
-    waits_on_some_days(round, plan, street, at + 1)
+    waits_are_bounded(round, plan, street, at + 1, most)
     onward = waits_from(round, plan, street, at + 1)
-    most = all_days(round, street, at + 1)
+    onward_bound = most * all_days(round, street - 1, at + 1)
     prove every held in 0..=round.capacity {
-      0 <= carried(round.capacity, demands, held, onward) <= round.stops[at].odds.total * most
+      if held == round.capacity or is_possible(round.capacity, round.stops, at, held) {
+        0 <= carried(round.capacity, demands, held, onward) <= bound
+      }
     } by {
-      carried_is_bounded(round.capacity, demands, held, onward, most)
+      if held == round.capacity or is_possible(round.capacity, round.stops, at, held) {
+        carried_is_bounded(round.capacity, demands, held, onward, onward_bound)
+      }
     }
   }
+}
+
+// The days on which a street waits are some of all the days.
+proof fn waits_on_some_days(round: Round, plan: [List<Bool>], street: Int, at: Int) {
+  require fits(plan, round), 0 <= at <= street < round.stops.size
+  claim are_bounded(waits_from(round, plan, street, at), all_days(round, street, at), round, at)
+
+  waits_are_bounded(round, plan, street, at, round.stops[street].odds.total)
+  all_days_with_one_more(round, street, at)
 }
 
 // A street's chance of waiting is no more than the greatest risk that the plan may arrive with.
@@ -116,76 +141,8 @@ pub proof fn chance_is_within_worst_risk(
   claim chance.numerator.value() * round.stops[street].odds.total
     <= most * chance.denominator.value()
 
-  waits_within_worst_risk(round, plan, street, 0, most)
+  waits_are_bounded(round, plan, street, 0, most)
   all_days_with_one_more(round, street, 0)
-}
-
-proof fn waits_within_worst_risk(
-  round: Round,
-  plan: [List<Bool>],
-  street: Int,
-  at: Int,
-  most: Int,
-) {
-  require fits(plan, round), 0 <= at <= street < round.stops.size
-  require are_up_to_if_possible(waits_from(round, plan, street, street), most, round, street)
-  decreases street - at
-  claim are_up_to_if_possible(
-    waits_from(round, plan, street, at),
-    most * all_days(round, street - 1, at),
-    round,
-    at,
-  )
-
-  demands = round.stops[at].odds.demands
-  if at < street {
-    waits_within_worst_risk(round, plan, street, at + 1, most)
-    onward = waits_from(round, plan, street, at + 1)
-    bound = most * all_days(round, street - 1, at + 1)
-    prove every held in 0..=round.capacity {
-      if held == round.capacity or is_possible(round.capacity, round.stops, at, held) {
-        carried(round.capacity, demands, held, onward) <= round.stops[at].odds.total * bound
-      }
-    } by {
-      if held == round.capacity or is_possible(round.capacity, round.stops, at, held) {
-        carried_is_within_worst(round.capacity, demands, held, onward, bound)
-      }
-    }
-  }
-}
-
-// Whether no amount that's possible on setting out for stop `at` has a weight above `most`.
-spec fn are_up_to_if_possible(weights: [Int], most: Int, round: Round, at: Int) -> Bool {
-  every held, weight in weights {
-    if is_possible(round.capacity, round.stops, at, held) { weight <= most }
-  }
-}
-
-// A demand with no chance adds nothing, so it doesn't matter what it would leave.
-proof fn carried_is_within_worst(
-  capacity: Capacity,
-  demands: [Demand],
-  held: Int,
-  onward: [Int],
-  most: Int,
-) {
-  require 0 <= held <= capacity, onward.size == capacity + 1
-  require every demand in demands {
-    if demand.weight > 0 {
-      onward[tank.left_after(capacity, held, demand.drums)] <= most
-    }
-  }
-
-  decreases demands.size
-  claim carried(capacity, demands, held, onward) <= demands.sum(demand => demand.weight) * most
-
-  if demands.size > 0 {
-    carried_is_within_worst(capacity, demands[..demands.size - 1], held, onward, most)
-  }
-}
-
-spec fn are_up_to(weights: [Int], most: Int) -> Bool {
-  every weight in weights { 0 <= weight <= most }
 }
 
 // Whether the weight of waiting shows this day, at the amount that it sets out for stop `at` with.
@@ -196,11 +153,20 @@ spec fn counts(day: [Demand], round: Round, plan: [List<Bool>], street: Int, at:
   if waits_on(day, round, plan, street) { weight > 0 } else { weight < all_days(round, street, at) }
 }
 
+proof fn day_is_possible(day: [Demand], round: Round, plan: [List<Bool>], at: Int) {
+  require fits(plan, round), can_happen(day, round), 0 <= at <= round.stops.size
+  decreases at
+  claim is_possible(round.capacity, round.stops, at, held_before(day, round, plan, at))
+
+  if at > 0 { day_is_possible(day, round, plan, at - 1) }
+}
+
 proof fn day_counts(day: [Demand], round: Round, plan: [List<Bool>], street: Int, at: Int) {
   require fits(plan, round), can_happen(day, round), 0 <= at <= street < round.stops.size
   decreases street - at
   claim counts(day, round, plan, street, at)
 
+  day_is_possible(day, round, plan, at)
   demands = round.stops[at].odds.demands
   held = held_before(day, round, plan, at)
   brought = if plan[at][held] { round.capacity } else { held }
@@ -238,7 +204,15 @@ proof fn carried_is_bounded(
   onward: [Int],
   most: Int,
 ) {
-  require 0 <= held <= capacity, onward.size == capacity + 1, are_up_to(onward, most)
+  require 0 <= held <= capacity, onward.size == capacity + 1
+
+  // A demand with no chance adds nothing, so it doesn't matter what it would leave.
+  require every demand in demands {
+    if demand.weight > 0 {
+      0 <= onward[tank.left_after(capacity, held, demand.drums)] <= most
+    }
+  }
+
   decreases demands.size
 
   spec sum = carried(capacity, demands, held, onward)
