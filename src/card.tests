@@ -25,30 +25,6 @@ test "the card names the right street and filling point for each step" {
     """
 }
 
-// For each line in one part of the card that covers this amount, whether it says to refill.
-fn read_choices(part: Str, held: Int) -> List<Bool> {
-  part.lines().filter_map(line => {
-    if not line.contains(" left:") { return none }
-    numbers = line.words().filter_map(word => word.to_int())
-    if numbers[0] <= held <= numbers[numbers.size - 1] { line.contains("REFILL") } else { none }
-  })
-}
-
-test "a driver finds one instruction for each amount, and it's the plan's" (
-  sketch: Sketch,
-  number: u32,
-) {
-  round = sketch.round()
-  if round.stops.is_empty() { return }  // A file with no stops is refused.
-
-  plan = numbered_plan(round, number)
-  parts = text(round, plan).split_text("\n\n").list()
-  expect parts[1].contains("REFILL") == plan[0][round.capacity]
-  for at in 1..round.stops.size {
-    for held, refills in plan[at] { expect read_choices(parts[at + 1], held) == [refills] }
-  }
-}
-
 // Whether a line's condition is true of a driver at a street that still wants some drums. Each
 // phrase has its everyday meaning, whatever the planner meant by it.
 fn applies(condition: Str, held: Int, wanted: Int) -> Bool {
@@ -80,13 +56,17 @@ test "a driver who takes the card at its word has just the plan's order, at any 
 
   plan = numbered_plan(round, number)
   parts = text(round, plan).split_text("\n\n").list()
+  expect parts.size == 2 + round.stops.size
+  expect parts[1].contains("REFILL") == plan[0][round.capacity]
   for at, part in parts[2..] {
+    is_last = at + 1 == round.stops.size
+    expect part.contains(" left:") != is_last
     for held in 0..=round.capacity {
       // He pours for as long as he can, and only then fetches more.
       expect orders(part, held, wanted: 1)
         == if held == 0 { ["refill at Depot and come back."] } else { [] }
 
-      onward = if at + 1 == round.stops.size {
+      onward = if is_last {
         "return to Depot."
       } else if plan[at + 1][held] {
         "REFILL at Depot, then go to Street."

@@ -1,6 +1,6 @@
 import ./model {
-  RequestSketches, Sketch, average, compare, every_day, may_refill, ratio, request_for, risk,
-  round_with, stop_with,
+  RequestSketches, Sketch, average, chance_of_waiting, compare, every_day, may_refill, ratio,
+  request_for, risk, round_with, stop_with,
 }
 
 test "a request that uses up all the saving is granted, and each adds to those before it" {
@@ -52,7 +52,7 @@ test "over every possible day, granted limits hold, and the card is no longer th
   for position, request in round.requests {
     if decision.verdicts[position] is not :granted(_) { continue }
     for at in request.stops {
-      waits = average(days, day => if day.waited.has(at) { 1 } else { 0 })
+      waits = chance_of_waiting(days, at)
       expect compare(waits, ratio(request.limit.times, request.limit.out_of)) <= 0
         or compare(waits, risk(round.stops[at], round.capacity)) <= 0
     }

@@ -163,6 +163,11 @@ pub fn average(days: [Day], measure: fn(Day) -> Int) -> Fraction {
   ratio(days.sum(day => day.weight * measure(day)), days.sum(day => day.weight))
 }
 
+// The share of the days on which stop `at` waits, for one trip or several.
+pub fn chance_of_waiting(days: [Day], at: Int) -> Fraction {
+  average(days, day => if day.waited.has(at) { 1 } else { 0 })
+}
+
 pub fn ratio(numerator: Int, denominator: Int) -> Fraction {
   Fraction { numerator: Integer.from_int(numerator), denominator: Integer.from_int(denominator) }
 }

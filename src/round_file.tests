@@ -33,6 +33,14 @@ fn refusal_without(start: Str) -> Text {
   message
 }
 
+// A copy of the text for each use of a name, with just that use changed.
+fn with_one_use_changed(text: Str, name: Str, changed: Str) -> List<Text> {
+  pieces = text.split_text(name).list()
+  List.filled_by(pieces.size - 1, at => {
+    pieces[..at + 1].join(name) + changed + pieces[at + 1..].join(name)
+  })
+}
+
 test "each stop gets its own distances and filling points" {
   first = Stop {
     name: "First St",
@@ -147,14 +155,12 @@ test "an invisible character changes nothing, wherever it is in any one use of a
   mark = character(low + pick % (high - low + 1))
   name = each("Depot", "Lake", "First St", "Second St")
   text = "{sample}\nprotect First St: 5%\nprotect Second St: 0%"
-  pieces = text.split_text(name).list()
   for at in 0..=name.size {
     // Spaces around it would split a word, so they only go at an end, or beside another space.
     is_at_gap = at == 0 or at == name.size or name[at] == ' '
     inserted = if is_spaced and is_at_gap { " {mark} {mark}\t" } else { "{mark}" }
     marked = name[..at] + inserted + name[at..]
-    for slip in 1..pieces.size {
-      pasted = pieces[..slip].join(name) + marked + pieces[slip..].join(name)
+    for pasted in with_one_use_changed(text, name, marked) {
       expect unnamed(parse(pasted)) == unnamed(parse(text))
     }
   }
@@ -380,18 +386,20 @@ type Name = depot | lake | luz | adyar
 type Fills = List<Name> where it.size <= 3
 type Visits = List<Name> where 1 <= it.size <= 3
 
-// A round with every distance between its places, and a `|` after each use of a name.
-fn marked_round(start: Name, fills: Fills, visits: Visits) -> Text {
-  var text = "capacity 2\nstart {start.name}|\n"
-  for fill in fills { text.add("fill {fill.name}|\n") }
-  for visit in visits { text.add("stop {visit.name}|: 1 at 100%\n") }
+// The lines of a round that come before its stops.
+fn opening_lines(start: Name, fills: Fills) -> Text {
+  "capacity 2\nstart {start.name}\n" + fills.map(fill => "fill {fill.name}\n").join("")
+}
 
+// A line for the distance between each two of a round's places.
+fn distance_lines(start: Name, fills: Fills, visits: Visits) -> Text {
+  var lines = ""
   places = Name.all.filter(name => name == start or fills.has(name) or visits.has(name))
   for at, from in places {
-    for to in places[..at] { text.add("distance {from.name}| <-> {to.name}|: 1\n") }
+    for to in places[..at] { lines.add("distance {from.name} <-> {to.name}: 1\n") }
   }
 
-  text
+  lines
 }
 
 test "a round is refused just if a street comes twice in a row, by the later line" (
@@ -401,23 +409,17 @@ test "a round is refused just if a street comes twice in a row, by the later lin
 ) {
   // Each stop has other odds and capitals than the one before it, and may be some lines after it.
   between = each("", "\n# New odds\n\nfill {start.name}")
-  var text = "", stops = 0, expected: (Int?, Text) = (none, "accepted")
-  for line in marked_round(start, fills, visits).replace("|", "").lines() {
-    if not line.starts_with("stop") {
-      text.add("{line}\n")
-      continue
-    }
-
-    name = if stops % 2 == 0 { visits[stops].name } else { visits[stops].name.upper_ascii() }
-    if stops > 0 and visits[stops] == visits[stops - 1] and expected.0 is none {
+  var text = opening_lines(start, fills), expected: (Int?, Text) = (none, "accepted")
+  for at, visit in visits {
+    name = if at % 2 == 0 { visit.name } else { visit.name.upper_ascii() }
+    if at > 0 and visit == visits[at - 1] and expected.0 is none {
       expected = (text.lines().size + 1, "{name} is a stop twice in a row")
     }
 
-    text.add("stop {name}: {stops} at 100%{between}\n")
-    stops += 1
+    text.add("stop {name}: {at} at 100%{between}\n")
   }
 
-  expect refusal(text) == expected
+  expect refusal(text + distance_lines(start, fills, visits)) == expected
 }
 
 test "a round is refused if any one use of a name is misspelled" (
@@ -425,12 +427,15 @@ test "a round is refused if any one use of a name is misspelled" (
   fills: Fills,
   visits: Visits,
 ) {
-  pieces = marked_round(start, fills, visits).split('|').list()
+  stops = visits.map(visit => "stop {visit.name}: 1 at 100%\n").join("")
+  text = opening_lines(start, fills) + stops + distance_lines(start, fills, visits)
   has_repeat = visits.chunks_by(visit => visit).size < visits.size
-  if not has_repeat { expect parse(pieces.join("")) succeeds }
+  if not has_repeat { expect parse(text) succeeds }
 
-  for slip in 1..pieces.size {
-    expect parse(pieces[..slip].join("") + "x" + pieces[slip..].join("")) fails Mistake { .. }
+  for name in Name.all {
+    for misspelled in with_one_use_changed(text, name.name, "{name.name}x") {
+      expect parse(misspelled) fails Mistake { .. }
+    }
   }
 }
 

@@ -1,4 +1,6 @@
-import ./model { Sketch, average, compare, every_day, numbered_plan, ratio, round_with, stop_with }
+import ./model {
+  Sketch, chance_of_waiting, compare, every_day, numbered_plan, ratio, round_with, stop_with,
+}
 import ./round { refill_when_empty }
 
 test "two streets, worked by hand" {
@@ -24,6 +26,6 @@ test "each chance is the share of all possible days on which that street waits" 
   days = every_day(round, plan)
   for at, chance in chances(round, plan) {
     expect not chance.denominator.is_zero()
-    expect compare(chance, average(days, day => if day.waited.has(at) { 1 } else { 0 })) == 0
+    expect compare(chance, chance_of_waiting(days, at)) == 0
   }
 }
