@@ -120,30 +120,23 @@ def check(case, text):
     return {kind for kind, is_covered in kinds.items() if is_covered}
 
 
-def check_seed(make_round, seed):
+def check_seed(batch, seed):
     rng = random.Random(seed)
-    case = make_round(rng)
+    case = rounds.draw(batch, rng)
     text = rounds.file_text(case, rng)
     try:
         return check(case, text)
     except Exception:
         output = run(text, "--exact")
-        print(f"{make_round.__name__}, seed {seed}:", text, *output, sep="\n", flush=True)
+        print(f"{batch}, seed {seed}:", text, *output, sep="\n", flush=True)
         raise
 
 
 def main():
     covered = collections.Counter()
     with multiprocessing.Pool(4) as pool:
-        for make_round, count in [
-            (rounds.small_round, 150),
-            (rounds.varied_round, 500),
-            (rounds.small_protected_round, 400),
-            (rounds.varied_protected_round, 900),
-            (rounds.small_round_with_up_to, 400),
-            (rounds.varied_round_with_up_to, 1200),
-        ]:
-            for kinds in pool.imap(functools.partial(check_seed, make_round), range(count)):
+        for batch in rounds.BATCHES:
+            for kinds in pool.imap(functools.partial(check_seed, batch), range(batch.count)):
                 covered.update(kinds)
 
     # A change to how rounds are drawn mustn't quietly stop reaching one of the 25 kinds.

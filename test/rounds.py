@@ -1,4 +1,5 @@
 """Draws random rounds for cross_check.py, and writes their files."""
+import collections
 import itertools
 from fractions import Fraction
 
@@ -92,37 +93,43 @@ def varied_round(rng):
     return Round(capacity, points, stops, odds, km)
 
 
-def with_requests(case, rng):
-    streets = [None, *sorted(set(case.stops))]
+def lopsided_odds(case, rng):
+    """With small demands and odds like these, plans often tie or are less than a metre apart."""
+    amounts = range(case.capacity + 1)
+    return [to_odds({n: rng.choice([1, 2, 50_000]) for n in amounts}) for _ in case.stops]
+
+
+def some_requests(case, rng):
+    streets, requests = [None, *sorted(set(case.stops))], []
     for street in rng.sample(streets, rng.randint(1, len(streets))):
         # Some limits are exactly the risk of an amount.
         at = case.stops.index(street) if street else -1
         risk = case.risk(at, rng.randint(0, case.capacity))
-        case.requests.append((street, rng.choice([0, risk, Fraction(rng.randint(0, 10), 10)])))
+        requests.append((street, rng.choice([0, risk, Fraction(rng.randint(0, 10), 10)])))
+    return requests
+
+
+# How many rounds to draw of one shape, and which optional lines to give them.
+Batch = collections.namedtuple("Batch", "count shape with_requests with_up_to")
+
+BATCHES = [
+    Batch(150, small_round, with_requests=False, with_up_to=False),
+    Batch(500, varied_round, with_requests=False, with_up_to=False),
+    Batch(400, small_round, with_requests=True, with_up_to=False),
+    Batch(900, varied_round, with_requests=True, with_up_to=False),
+    Batch(400, small_round, with_requests=True, with_up_to=True),
+    Batch(1200, varied_round, with_requests=True, with_up_to=True),
+]
+
+
+def draw(batch, rng):
+    # A quarter of the rounds with `refill-up-to` go without their requests.
+    is_up_to_alone = batch.with_up_to and rng.random() < 0.25
+    case = batch.shape(rng)
+    if batch.with_requests and not is_up_to_alone:
+        if batch.shape is small_round and rng.random() < 0.5:
+            case.odds = lopsided_odds(case, rng)
+        case.requests = some_requests(case, rng)
+    if batch.with_up_to:
+        case.up_to = rng.randint(0, case.capacity + 1)
     return case
-
-
-def small_protected_round(rng):
-    case = small_round(rng)
-    if rng.random() < 0.5:
-        # With small demands and lopsided odds, plans often tie or are less than a metre apart.
-        amounts = range(case.capacity + 1)
-        case.odds = [to_odds({n: rng.choice([1, 2, 50_000]) for n in amounts}) for _ in case.stops]
-    return with_requests(case, rng)
-
-
-def varied_protected_round(rng):
-    return with_requests(varied_round(rng), rng)
-
-
-def with_up_to(case, rng):
-    case.up_to = rng.randint(0, case.capacity + 1)
-    return case
-
-
-def small_round_with_up_to(rng):
-    return with_up_to((small_round if rng.random() < 0.25 else small_protected_round)(rng), rng)
-
-
-def varied_round_with_up_to(rng):
-    return with_up_to((varied_round if rng.random() < 0.25 else varied_protected_round)(rng), rng)
