@@ -1,6 +1,11 @@
 """Says why a round has to be refused, if it does."""
 
 
+def messages(case, text):
+    """Returns each message that the round may be refused with, or none if it has to be accepted."""
+    return repeats(case, text)[:1] or missing_distances(case)
+
+
 def repeats(case, text):
     """Returns a message for each stop that's at the same street as the one before it."""
     numbers = [n for n, line in enumerate(text.splitlines(), 1) if line.startswith("stop ")]
