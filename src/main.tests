@@ -8,6 +8,7 @@ with scenarios
 
 const example: Str = embed "../examples/mylapore.txt"
 const example_output: Str = embed "../examples/mylapore.out"
+const readme: Str = embed "../README.md"
 
 const example_printout = Printout {
   capacity: 12,
@@ -98,6 +99,10 @@ fn refused(message: Str, file: Str = "-") -> CommandResult {
 test "the example round" {
   expect run("round") == CommandResult { stdout: example_output }
   expect example_printout.text() == example_output
+}
+
+test "README.md shows the example round, and what it prints" {
+  expect readme.contains(example) and readme.contains(example_output)
 }
 
 test "exact figures for a round that's worked by hand, from standard input" {
