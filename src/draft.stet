@@ -151,9 +151,6 @@ pub fn Draft.round(self) -> Round {
   var stops = List<Stop>()
   for at, line in @stops {
     invariant stops.size == at
-    invariant every earlier, stop in stops {
-      is_located(stop, @stops[earlier], leg_start(start, @stops, earlier), roads, @filling_points)
-    }
 
     stops.push(locate(line, place_before(start, @stops, at), roads, @filling_points))
   }

@@ -105,8 +105,10 @@ pub fn decide(round: Round) -> Decision {
     invariant least_distance(round, granted) <= usual_distance(round)
     invariant verdicts.size == at
 
-    // Each verdict so far is right, and a request that was granted stays among those that are kept.
+    // Each verdict so far is right.
     invariant every earlier, verdict in verdicts { verdict.is_for(round, earlier) }
+
+    // A request that was granted stays among those that are kept.
     invariant every earlier, verdict in verdicts {
       if verdict is :granted(_) { granted.has(round.requests[earlier]) }
     }
